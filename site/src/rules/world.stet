@@ -1,0 +1,78 @@
+// Things as they are. Nothing here knows which way the wombat faces, or what it believes.
+import ./motion { gravity, step_seconds }
+import ./pile { Landing, Pile, Spill, cube_size, half_cube }
+import ./rock { Rock }
+import ./stray { Stray }
+
+// A cube on its way down. `height` is that of its underside, and `speed` is rightward.
+pub data Falling { x: F64, height: F64, speed: F64 = 0.0, climb: F64 = 0.0 }
+
+pub type World {
+  pub readonly rock: Rock,
+  pub readonly pile: Pile,
+  pub readonly falling: Falling? = none,
+  pub readonly strays: List<Stray> = [],
+  pub readonly landed: Int = 0,
+  weather_seconds: F64,
+}
+  // Every cube that has come down is either on the pile or off it.
+  claim @landed == @pile.cubes.size + @strays.size
+
+// `weather_seconds` is where the night begins in the rock's pattern of gusts.
+pub fn World.new(rock: Rock, weather_seconds: F64) -> World {
+  World { rock, pile: Pile(rock.crown), weather_seconds }
+}
+
+pub fn World.breeze(self) -> F64 { @rock.breeze(@weather_seconds) }
+
+// How far above the ground a pile of this many cubes ends.
+pub fn summit(rock: Rock, count: Int) -> F64 { rock.height + F64(count * cube_size) }
+
+pub fn World.drop(edit self, cube: Falling) {
+  proved require @falling is none
+
+  @falling = cube
+}
+
+pub fn World.step(edit self) -> Landing? {
+  // Only a landing changes the pile, and none goes unreported.
+  claim if result is none { identical(@pile, old @pile) and @landed == old @landed }
+  claim if result is not none { @landed == old @landed + 1 and old @falling is not none }
+  claim @pile.cubes.size <= old @pile.cubes.size + 1
+
+  @weather_seconds += step_seconds
+  for edit stray in @strays { stray.step(@rock, @pile.cubes) }
+
+  cube = blown(try @falling, @breeze())
+  if cube.height > summit(@rock, @pile.cubes.size) {
+    @falling = cube
+    return none
+  }
+
+  @falling = none
+  @landed += 1
+  landing = @pile.land(cube.x.round().to_int_clamped())
+  if landing.spill is some(spill) { @strays.append(strays_from(spill, @rock, @pile.cubes.size)) }
+  landing
+}
+
+fn blown(cube: Falling, breeze: F64) -> Falling {
+  Falling {
+    ..cube,
+    x: cube.x + (cube.speed + breeze) * step_seconds,
+    height: cube.height + cube.climb * step_seconds,
+    climb: cube.climb - gravity * step_seconds,
+  }
+}
+
+// The column swings out from where it broke, so its higher cubes leave faster.
+fn strays_from(spill: Spill, rock: Rock, level: Int) -> List<Stray> {
+  claim result.size == spill.cubes.size
+
+  List.filled_by(spill.cubes.size, i => Stray {
+    x: F64(spill.cubes[i]),
+    height: summit(rock, level + i) + F64(half_cube),
+    side: spill.side,
+    speed: 34.0 * F64(i + 1).sqrt(),
+  })
+}

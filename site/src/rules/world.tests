@@ -1,0 +1,47 @@
+import ./stray { is_blocked }
+
+fn World.drop_and_wait(edit self, cube: Falling) -> Landing {
+  if @falling is not none { panic("the last cube is still falling") }
+  @drop(cube)
+  loop {
+    if @step() is some(landing) { return landing }
+  }
+}
+
+test "in still air a cube lands below where it was dropped" {
+  var world = World(:loaf, 0.0)
+  expect world.drop_and_wait(Falling { x: -3.2, height: 200.0 }) == Landing { error: -3 }
+  expect world.pile.cubes == [-3]
+}
+
+// A fall of 18 mm takes a fifth of a second.
+test "a cube keeps the speed that it left with" {
+  var world = World(:loaf, 0.0)
+  expect world.drop_and_wait(Falling { x: 0.0, height: 52.0, speed: 20.0 }).error == 4
+}
+
+test "the breeze carries a cube further the further it falls" {
+  var low = World(:bishop, 0.0), high = World(:bishop, 0.0)
+  expect low.drop_and_wait(Falling { x: 0.0, height: 52.0 + 18.0 }).error == 3
+  expect high.drop_and_wait(Falling { x: 0.0, height: 52.0 + 162.0 }).error == 8
+}
+
+type Place = Int where -25 <= it <= 25
+
+test "fallen cubes come to rest on the ground, clear of the rock" (
+  rock: Rock,
+  places: List<Place>,
+) {
+  var world = World(rock, 0.0)
+  for place in places {
+    height = summit(rock, world.pile.cubes.size + 1)
+    _ = world.drop_and_wait(Falling { x: F64(place), height })
+  }
+
+  for _ in 0..1000 { _ = world.step() }
+  expect world.strays.size + world.pile.cubes.size == places.size
+  for stray in world.strays {
+    expect stray.is_resting and stray.height == 10.0
+    expect not is_blocked(stray.x, stray.height, rock, world.pile.cubes)
+  }
+}
