@@ -1,0 +1,143 @@
+// One night's work: the world, the wombat, and what the wombat believes about the world.
+import ./motion { step_ms }
+import ./pile { Landing, Side, top_of }
+import ./rock { Rock }
+import ./wombat { Wombat }
+import ./world { World, summit }
+
+// The night runs from nine until five.
+pub const ms_per_minute = 200
+pub const night_ms = 8 * 60 * ms_per_minute
+pub const look_cost_ms = 30 * ms_per_minute
+
+// How long it takes to turn round, and the least time that a look lasts.
+pub const turn_ms = 250
+pub const stare_ms = 2200
+
+// How far above the remembered pile a cube is let go.
+const clearance = 18.0
+
+// The pile as the wombat remembers it, and the time of night when it last saw anything.
+pub data Memory { cubes: List<Int> = [], as_of_ms: Int = 0 }
+
+// While it looks, `illusion` is what it believed until it turned.
+pub type Gaze = away | looking(illusion: Memory)
+
+// What the player is holding down.
+pub data Intent { shuffle: Side? = none, is_raising: Bool = false }
+
+pub type Night {
+  pub readonly world: World,
+  pub readonly wombat: Wombat = Wombat(),
+  pub readonly memory: Memory = Memory {},
+  pub readonly gaze: Gaze = :looking(Memory {}),
+  pub readonly ms_since_turn: Int = stare_ms,
+  pub readonly elapsed_ms: Int = 0,
+  pub readonly looks: Int = 0,
+}
+  // Whenever the wombat faces the pile, what it believes is what's there.
+  claim if @gaze is :looking(_) {
+    @memory.cubes == @world.pile.cubes and @memory.as_of_ms == @elapsed_ms
+  }
+  // The wombat never underrates its pile, so aiming above the pink one clears the blue one.
+  claim @world.pile.cubes.size <= @memory.cubes.size
+  claim 0 <= @elapsed_ms <= night_ms
+
+pub fn Night.new(rock: Rock, weather_seconds: F64 = 0.0) -> Night {
+  Night { world: World(rock, weather_seconds) }
+}
+
+pub fn Night.is_looking(self) -> Bool { @gaze is :looking(_) }
+pub fn Night.has_begun(self) -> Bool { @elapsed_ms > 0 }
+pub fn Night.is_dawn(self) -> Bool { @elapsed_ms == night_ms }
+pub fn Night.can_look(self) -> Bool { not @is_looking() and not @is_dawn() }
+
+// A cube that's in the air at dawn still gets to land.
+pub fn Night.is_over(self) -> Bool { @is_dawn() and @world.falling is none }
+
+pub fn Night.look(edit self) {
+  // Looking changes nothing that's real.
+  claim identical(@world, old @world)
+
+  // It's allowed whenever the wombat's back is turned before dawn. It puts the memory right, and
+  // costs half an hour, or whatever is left.
+  claim if old @gaze is :away and old @elapsed_ms < night_ms {
+    @is_looking()
+      and @memory.cubes == @world.pile.cubes
+      and @elapsed_ms == min(old @elapsed_ms + 30 * ms_per_minute, night_ms)
+      and @elapsed_ms > old @elapsed_ms
+  } else {
+    identical(self, old self)
+  }
+
+  if not @can_look() { return }
+  @looks += 1
+  @elapsed_ms = min(@elapsed_ms + look_cost_ms, night_ms)
+  @gaze = :looking(@memory)
+  @memory = Memory { cubes: @world.pile.cubes, as_of_ms: @elapsed_ms }
+  @ms_since_turn = 0
+  @wombat.lower()
+}
+
+// Lowers the rump, and drops a cube if it was all the way up. Returns whether one was dropped.
+pub fn Night.release(edit self) -> Bool {
+  // Nothing can be added after dawn.
+  claim if old @is_dawn() { identical(@world, old @world) }
+
+  if @is_dawn() or not @wombat.is_ready() or @world.falling is not none {
+    @wombat.lower()
+    return false
+  }
+
+  @world.drop(@wombat.let_go())
+  true
+}
+
+pub fn Night.step(edit self, intent: Intent) -> Landing? {
+  // The world does just what it would have done with no wombat there to see it, or not to.
+  claim identical((@world, result), left_alone(old @world))
+
+  // Unseen, each cube is remembered as landing perfectly, and nothing else is learned.
+  claim if old @gaze is :away {
+    spec believed = old @memory.cubes
+    @memory.cubes == if result is none { believed } else { believed + [believed.last() else 0] }
+  }
+
+  claim old @elapsed_ms <= @elapsed_ms <= old @elapsed_ms + step_ms
+
+  landing = @world.step()
+  if landing is not none {
+    match @gaze {
+      :away => @memory.cubes.push(top_of(@memory.cubes))
+      :looking(_) => @memory.cubes = @world.pile.cubes
+    }
+  }
+
+  @act(if @is_dawn() { Intent {} } else { intent })
+  landing
+}
+
+fn left_alone(take world: World) -> (World, Landing?) {
+  landing = world.step()
+  (world, landing)
+}
+
+// The clock stands still during a look, which has been paid for in advance.
+fn Night.act(edit self, intent: Intent) {
+  @ms_since_turn += step_ms
+  if @is_looking() and @ms_since_turn >= stare_ms and intent != Intent {} {
+    @gaze = :away
+    @ms_since_turn = 0
+  }
+
+  if not @is_looking() { @elapsed_ms = min(@elapsed_ms + step_ms, night_ms) }
+
+  can_move = not @is_looking() and @ms_since_turn >= turn_ms
+  if not can_move or not intent.is_raising {
+    @wombat.lower()
+  } else if @world.falling is none {
+    @wombat.raise(summit(@world.rock, @memory.cubes.size) + clearance)
+  }
+
+  @wombat.step(if can_move { intent.shuffle } else { none })
+}
