@@ -1,0 +1,50 @@
+// Which part of the world is on the sheet. Drawings are in millimetres, from a point on the ground
+// below the rock's middle, and y runs downward.
+import ../rules/motion { mix }
+import ../rules/night { Night }
+import ../rules/world { summit }
+
+const foreground = 40.0
+const headroom = 125.0
+
+// What has to be in view. A sheet of a different shape shows more than this.
+pub data Camera { left: F64, right: F64, height: F64 }
+
+// What is in view, and how many pixels there are to a millimetre.
+pub data Frame { left: F64, top: F64, width: F64, height: F64, scale: F64 }
+
+// It goes by the remembered pile, since following the real one would give a collapse away.
+pub fn camera_for(night: Night) -> Camera {
+  count = match night.gaze {
+    :away => night.memory.cubes.size
+    :looking(illusion) => max(illusion.cubes.size, night.memory.cubes.size)
+  }
+
+  Camera {
+    left: -255.0,
+    right: 85.0,
+    height: max(summit(night.world.rock, count) + headroom, 230.0),
+  }
+}
+
+pub fn Camera.glide(edit self, target: Camera, ms: F64) {
+  share = 1.0 - (-ms / 400.0).exp()
+  @left = mix(@left, target.left, share)
+  @right = mix(@right, target.right, share)
+  @height = mix(@height, target.height, share)
+}
+
+pub fn Camera.frame(self, pixels_wide: F64, pixels_high: F64) -> Frame {
+  scale = min(pixels_wide / (@right - @left), pixels_high / (@height + foreground))
+  (width, height) = (pixels_wide / scale, pixels_high / scale)
+  spare = width - (@right - @left)
+  Frame { left: @left - 0.4 * spare, top: foreground - height, width, height, scale }
+}
+
+test "a frame takes in all that's asked for, with the ground at its foot" {
+  camera = Camera { left: -200.0, right: 100.0, height: 260.0 }
+  expect camera.frame(800.0, 600.0)
+    == Frame { left: -240.0, top: -260.0, width: 400.0, height: 300.0, scale: 2.0 }
+  expect camera.frame(300.0, 600.0)
+    == Frame { left: -200.0, top: -560.0, width: 300.0, height: 600.0, scale: 1.0 }
+}

@@ -1,0 +1,147 @@
+// A two-colour printing press, made of a canvas. Its inks darken where they overlap, its tints are
+// screens of dots, and flecks of paper show through everything.
+import browser
+import math { tau }
+import random
+
+const paper = "#f7efdd"
+const tint_count = 32
+
+// Each ink's screen is a square tile with `dots` dots, set at its own angle to avoid moiré.
+pub table Ink | color: Str | tile: F64 | dots: Int | slope: Int {
+  blue        | "#1c55b4"  | 6.0       | 2         | 1
+  pink        | "#ff4f9a"  | 10.0      | 5         | 2
+}
+
+pub type Press {
+  pub readonly pen: CanvasRenderingContext2D,
+  screens: List<List<CanvasPattern>>,
+  grain: CanvasPattern,
+}
+
+pub fn Press.new(pen: CanvasRenderingContext2D, pixel_ratio: F64) -> Press {
+  screens = Ink.all.map(ink => List.filled_by(tint_count, tint => {
+    dot_screen(ink, F64(tint) / F64(tint_count), pixel_ratio)
+  }))
+
+  Press { pen, screens, grain: paper_grain(pixel_ratio) }
+}
+
+// Whatever `draw` does to the pen's position, scale or strength is undone afterward.
+pub fn Press.at(self, x: F64, y: F64, draw: fn()) {
+  @pen.save()
+  @pen.translate(x, y)
+  draw()
+  @pen.restore()
+}
+
+pub fn Press.faded(self, strength: F64, draw: fn()) {
+  if strength <= 0.0 { return }
+  @pen.save()
+  @pen.global_alpha = @pen.global_alpha * strength
+  draw()
+  @pen.restore()
+}
+
+pub fn Press.fill(self, shape: Path2D, ink: Ink) {
+  @pen.global_composite_operation = :multiply
+  @pen.fill_style = ink.color
+  @pen.fill(shape)
+}
+
+// The dots belong to the paper, so they keep their size and place however the shape is moved.
+pub fn Press.tint(self, shape: Path2D, ink: Ink, coverage: F64) {
+  move = @pen.get_transform()
+  placed = Path2D()
+  placed.add_path(shape, a: move.a, b: move.b, c: move.c, d: move.d, e: move.e, f: move.f)
+  tint = (coverage * F64(tint_count)).to_int_clamped(0, tint_count - 1)
+
+  @pen.save()
+  @pen.reset_transform()
+  @pen.global_composite_operation = :multiply
+  @pen.fill_style = @screens[Int(ink)][tint]
+  @pen.fill(placed)
+  @pen.restore()
+}
+
+pub fn Press.line(self, shape: Path2D, ink: Ink, width: F64) {
+  @pen.global_composite_operation = :multiply
+  @stroke(shape, ink.color, width)
+}
+
+// Leaves the shape, and a margin round it, as bare paper.
+pub fn Press.knock_out(self, shape: Path2D, margin: F64 = 0.0) {
+  @pen.global_composite_operation = :source_over
+  @pen.fill_style = paper
+  @pen.fill(shape)
+  if margin > 0.0 { @stroke(shape, paper, 2.0 * margin) }
+}
+
+fn Press.stroke(self, shape: Path2D, color: Str, width: F64) {
+  @pen.stroke_style = color
+  @pen.line_width = width
+  @pen.line_cap = :round
+  @pen.line_join = :round
+  @pen.stroke(shape)
+}
+
+// Prints one picture on a fresh sheet.
+pub fn Press.run(self, draw: fn()) {
+  sheet = box(0.0, 0.0, F64(@pen.canvas.width), F64(@pen.canvas.height))
+  @knock_out(sheet)
+  @at(0.0, 0.0, draw)
+  @pen.global_composite_operation = :source_over
+  @pen.fill_style = @grain
+  @pen.fill(sheet)
+}
+
+pub fn box(x: F64, y: F64, width: F64, height: F64) -> Path2D {
+  shape = Path2D()
+  shape.rect(x, y, width, height)
+  shape
+}
+
+pub fn oval(x: F64, y: F64, radius_x: F64, radius_y: F64) -> Path2D {
+  shape = Path2D()
+  shape.ellipse(x, y, radius_x, radius_y, 0, 0, tau)
+  shape
+}
+
+pub fn disc(x: F64, y: F64, radius: F64) -> Path2D { oval(x, y, radius, radius) }
+
+fn dot_screen(ink: Ink, coverage: F64, pixel_ratio: F64) -> CanvasPattern {
+  size = (ink.tile * pixel_ratio.sqrt()).round()
+  spacing = size / F64(ink.dots)
+  radius = size * (2.0 * coverage / (tau * F64(ink.dots))).sqrt()
+  tiled(size, pen => {
+    pen.fill_style = ink.color
+    for column in -1..=ink.dots + 1 {
+      for row in -1..=ink.dots + 1 {
+        if (row - column * ink.slope) % ink.dots != 0 { continue }
+        pen.fill(disc(F64(column) * spacing, F64(row) * spacing, radius))
+      }
+    }
+  })
+}
+
+fn paper_grain(pixel_ratio: F64) -> CanvasPattern {
+  size = (256.0 * pixel_ratio).round()
+  var rng = random.new(1)
+  tiled(size, pen => {
+    pen.fill_style = paper
+    for _ in 0..9000 {
+      fleck = (0.5 + rng.float().powi(4) * 1.3) * pixel_ratio
+      pen.global_alpha = 0.15 + 0.55 * rng.float()
+      pen.fill_rect(rng.float() * size, rng.float() * size, fleck, fleck)
+    }
+  })
+}
+
+fn tiled(size: F64, draw: fn(CanvasRenderingContext2D)) -> CanvasPattern {
+  tile = document.create_element("canvas")
+  tile.width = size
+  tile.height = size
+  pen = tile.get_context("2d") else panic("a new canvas has a 2D context")
+  draw(pen)
+  pen.create_pattern(tile, "repeat") else panic("a canvas is always ready to be a pattern")
+}
