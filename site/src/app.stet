@@ -1,21 +1,15 @@
-import browser
-import ./print/camera { camera_for }
-import ./print/press { Press }
-import ./print/scene { draw_scene }
-import ./rules/night { Night }
-
-fn print(canvas: HTMLCanvasElement) {
-  pen = canvas.get_context("2d") else return
-  night = Night(:loaf)
-  draw_scene(Press(pen, 1.0), night, camera_for(night))
-}
+import ./controls
+import ./stage { Stage }
 
 view Page() {
-  <canvas
-    width="880"
-    height="620"
-    role="img"
-    aria-label="A prominent rock"
-    on.mount={print(element)}
-  ></canvas>
+  <main on.keydown={controls.key_down(event)} on.keyup={controls.key_up(event)}>
+    <header>
+      <h1>"The Wombat Cannot Look"</h1>
+      <p>
+        "It wishes to leave a tall pile of cubes on a prominent rock. "
+        "For anatomical reasons, it must do this facing away."
+      </p>
+    </header>
+    <div class="stage"><Stage/></div>
+  </main>
 }

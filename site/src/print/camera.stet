@@ -15,13 +15,9 @@ pub data Frame { left: F64, top: F64, width: F64, height: F64, scale: F64 }
 
 // It goes by the remembered pile, since following the real one would give a collapse away.
 pub fn camera_for(night: Night) -> Camera {
-  count = match night.gaze {
-    :away => night.memory.cubes.size
-    :looking(illusion) => max(illusion.cubes.size, night.memory.cubes.size)
-  }
-
+  count = max(night.last_belief().cubes.size, night.memory.cubes.size)
   Camera {
-    left: -255.0,
+    left: -250.0,
     right: 85.0,
     height: max(summit(night.world.rock, count) + headroom, 230.0),
   }

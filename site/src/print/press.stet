@@ -9,7 +9,7 @@ const tint_count = 32
 
 // Each ink's screen is a square tile with `dots` dots, set at its own angle to avoid moiré.
 pub table Ink | color: Str | tile: F64 | dots: Int | slope: Int {
-  blue        | "#1c55b4"  | 6.0       | 2         | 1
+  blue        | "#155fc7"  | 6.0       | 2         | 1
   pink        | "#ff4f9a"  | 10.0      | 5         | 2
 }
 

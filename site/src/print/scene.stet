@@ -1,19 +1,23 @@
 // Prints the whole picture, from the back to the front.
 import browser
-import ../rules/night { Night, night_ms }
+import ../rules/night { Night }
 import ./camera { Camera }
+import ./impression
 import ./press { Press }
 import ./scenery
+import ./wombat_figure { draw_wombat }
 
 pub fn draw_scene(press: Press, night: Night, camera: Camera) {
   frame = camera.frame(F64(press.pen.canvas.width), F64(press.pen.canvas.height))
-  hour = F64(night.elapsed_ms) / F64(night_ms)
+  hour = impression.hour(night)
+  drift = impression.drift(night)
   press.run(() => {
     press.pen.scale(frame.scale, frame.scale)
     press.pen.translate(-frame.left, -frame.top)
     scenery.draw_sky(press, frame, hour)
-    scenery.draw_moons(press, frame, hour, hour)
-    scenery.draw_bush(press, frame, 0.0, night.world.breeze() / 30.0)
+    scenery.draw_moons(press, frame, hour, impression.remembered_hour(night))
+    scenery.draw_bush(press, frame, drift, night.world.breeze() / 30.0)
     scenery.draw_rock(press, night.world.rock)
+    draw_wombat(press, night.wombat, impression.mood(night), impression.facing(night), drift)
   })
 }

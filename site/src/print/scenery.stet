@@ -69,9 +69,9 @@ pub fn draw_bush(press: Press, frame: Frame, drift: F64, bend: F64) {
   press.knock_out(hills)
   press.tint(hills, :blue, 0.1)
   press.line(hills, :blue, 0.7)
-  press.at(drift, -0.6 * drift, () => press.tint(hills, :pink, 0.13))
+  press.at(drift, -0.6 * drift, () => press.tint(hills, :pink, 0.07))
 
-  for (x, size) in [(-520.0, 1.2), (-345.0, 0.8), (-232.0, 1.0), (112.0, 0.85), (290.0, 1.25)] {
+  for (x, size) in [(-520.0, 1.2), (-345.0, 0.8), (-232.0, 1.0), (196.0, 0.85), (330.0, 1.25)] {
     press.at(x, -8.0, () => draw_gum_tree(press, size, drift, bend))
   }
 

@@ -55,6 +55,11 @@ pub fn Night.can_look(self) -> Bool { not @is_looking() and not @is_dawn() }
 // A cube that's in the air at dawn still gets to land.
 pub fn Night.is_over(self) -> Bool { @is_dawn() and @world.falling is none }
 
+// What the wombat believes with its back turned, or believed until the present look.
+pub fn Night.last_belief(self) -> read Memory {
+  if @gaze is :looking(illusion) { illusion } else { @memory }
+}
+
 pub fn Night.look(edit self) {
   // Looking changes nothing that's real.
   claim identical(@world, old @world)

@@ -5,8 +5,7 @@ import ./pile { Side }
 import ./world { Falling }
 
 // At full stretch, the rump leans this far back from where it rests.
-pub const lean = 76.0
-pub const resting_height = 2.0
+pub const lean = 68.0
 
 const furthest_stance = -48.0
 const nearest_stance = 26.0
@@ -26,7 +25,7 @@ pub type Wombat {
   pub readonly is_walking: Bool = false,
   // This grows from 0 to 1 while the rump is held up, and widens the sway.
   pub readonly strain: F64 = 0.0,
-  full_height: F64 = resting_height,
+  full_height: F64 = 0.0,
   stagger_left: F64 = 0.0,
   seconds: F64 = 0.0,
 }
@@ -41,7 +40,7 @@ pub fn Wombat.rump_x(self) -> F64 {
   mix(@stance - lean, @stance + @sway_at(@seconds), ease(@lift, from: 0.45))
 }
 
-pub fn Wombat.rump_height(self) -> F64 { mix(resting_height, @full_height, ease(@lift, to: 0.85)) }
+pub fn Wombat.rump_height(self) -> F64 { @full_height * ease(@lift, to: 0.85) }
 
 // Two rhythms are mixed, so that one swing doesn't end where the last one did.
 fn Wombat.sway_at(self, seconds: F64) -> F64 {

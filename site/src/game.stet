@@ -1,0 +1,29 @@
+// The night that's being played, and the loop that moves it on.
+import ./print/camera { camera_for }
+import ./rules/motion { step_ms }
+import ./rules/night { Intent, Night }
+import ./rules/rock { Rock }
+
+// A hidden tab gets no frames, so a long gap counts as a short one and the night waits.
+const longest_frame_ms = 250.0
+
+pub var night = new_night(:loaf)
+pub var camera = camera_for(@night)
+var unspent_ms = 0.0
+
+fn new_night(rock: Rock) -> Night { Night(rock, weather_seconds: F64(Random.below(600))) }
+
+pub fn advance(frame_ms: F64, intent: Intent) {
+  ms = min(frame_ms, longest_frame_ms)
+  @unspent_ms += ms
+  while @unspent_ms >= F64(step_ms) {
+    @unspent_ms -= F64(step_ms)
+    _ = @night.step(intent)
+  }
+
+  @camera.glide(camera_for(@night), ms)
+}
+
+pub fn release() { _ = @night.release() }
+
+pub fn look() { @night.look() }

@@ -1,0 +1,44 @@
+// The canvas, which is printed afresh for every frame.
+import browser
+import ./controls
+import ./game
+import ./print/press { Press }
+import ./print/scene { draw_scene }
+
+// Finer pixels than this cost time, and the grain would hide them.
+const finest_pixel_ratio = 2.0
+
+fn animate(canvas: HTMLCanvasElement) {
+  pen = canvas.get_context("2d") else return
+  pixel_ratio = window.device_pixel_ratio.clamp(1.0, finest_pixel_ratio)
+  press = Press(pen, pixel_ratio)
+  var last_frame: F64? = none
+  loop {
+    fit(canvas, pixel_ratio)
+    draw_scene(press, game.night, game.camera)
+    now = await Window.next_frame()
+    game.advance(now - (last_frame else now), controls.intent)
+    last_frame = now
+  }
+}
+
+fn fit(canvas: HTMLCanvasElement, pixel_ratio: F64) {
+  width = (F64(canvas.client_width) * pixel_ratio).to_int_clamped(low: 1)
+  height = (F64(canvas.client_height) * pixel_ratio).to_int_clamped(low: 1)
+  if canvas.width != width { canvas.width = width }
+  if canvas.height != height { canvas.height = height }
+}
+
+live description = {
+  cubes = game.night.memory.cubes.size.with_noun("cube", "cubes")
+  rock = game.night.world.rock.title
+  if game.night.is_looking() {
+    "The wombat faces {rock}, and sees {cubes}."
+  } else {
+    "The wombat has its back to {rock}, and believes in {cubes}."
+  }
+}
+
+pub view Stage() {
+  <canvas role="img" aria-label={@description} on.mount={await animate(element)}></canvas>
+}
