@@ -4,8 +4,10 @@ import ../rules/night { Night, night_ms, stare_ms, turn_ms }
 import ./wombat_figure { Mood }
 
 // A look shows both piles as they were for this long, and then the pink one slides into place.
-const gawp_ms = 1400.0
+const gawp_ms = 1300.0
+const registered_ms = F64(stare_ms) - 200.0
 
+const fade_ms = 900.0
 const widest_drift = 5.5
 
 // How far the night has gone, from 0 to 1.
@@ -14,7 +16,7 @@ pub fn hour(night: Night) -> F64 { F64(night.elapsed_ms) / F64(night_ms) }
 // How far the pink plate has been moved back into register by the present look, from 0 to 1.
 pub fn correction(night: Night) -> F64 {
   if not night.is_looking() { return 0.0 }
-  ease(F64(night.ms_since_turn), from: gawp_ms, to: F64(stare_ms))
+  ease(F64(night.ms_since_turn), from: gawp_ms, to: registered_ms)
 }
 
 pub fn remembered_hour(night: Night) -> F64 {
@@ -24,6 +26,11 @@ pub fn remembered_hour(night: Night) -> F64 {
 // How far the pink scenery has slipped. It goes by time alone, and so gives nothing away.
 pub fn drift(night: Night) -> F64 {
   widest_drift * (1.0 - (3.0 * (remembered_hour(night) - hour(night))).exp())
+}
+
+// How much ink the real cubes have. They're gone before there's time to drop another.
+pub fn blue_strength(night: Night) -> F64 {
+  if night.is_looking() { facing(night) } else { 1.0 - ease(F64(night.ms_since_turn), to: fade_ms) }
 }
 
 pub fn facing(night: Night) -> F64 {

@@ -74,7 +74,12 @@ pub fn Press.knock_out(self, shape: Path2D, margin: F64 = 0.0) {
   @pen.global_composite_operation = :source_over
   @pen.fill_style = paper
   @pen.fill(shape)
-  if margin > 0.0 { @stroke(shape, paper, 2.0 * margin) }
+  if margin > 0.0 { @knock_out_line(shape, 2.0 * margin) }
+}
+
+pub fn Press.knock_out_line(self, shape: Path2D, width: F64) {
+  @pen.global_composite_operation = :source_over
+  @stroke(shape, paper, width)
 }
 
 fn Press.stroke(self, shape: Path2D, color: Str, width: F64) {

@@ -3,6 +3,7 @@ import browser
 import ../rules/night { Night }
 import ./camera { Camera }
 import ./impression
+import ./piles { draw_aim, draw_piles }
 import ./press { Press }
 import ./scenery
 import ./wombat_figure { draw_wombat }
@@ -19,5 +20,7 @@ pub fn draw_scene(press: Press, night: Night, camera: Camera) {
     scenery.draw_bush(press, frame, drift, night.world.breeze() / 30.0)
     scenery.draw_rock(press, night.world.rock)
     draw_wombat(press, night.wombat, impression.mood(night), impression.facing(night), drift)
+    draw_piles(press, night)
+    draw_aim(press, night)
   })
 }

@@ -15,7 +15,7 @@ pub const turn_ms = 250
 pub const stare_ms = 2200
 
 // How far above the remembered pile a cube is let go.
-const clearance = 18.0
+pub const clearance = 18.0
 
 // The pile as the wombat remembers it, and the time of night when it last saw anything.
 pub data Memory { cubes: List<Int> = [], as_of_ms: Int = 0 }

@@ -1,0 +1,45 @@
+// Steps and questions that the page's tests share.
+import test_tabs { BrowserTab, css, open_tab, wait }
+
+// Ten frames a second keeps the tests quick, and every wait here is a whole number of them.
+pub fn open_game() -> BrowserTab {
+  tab = open_tab("/")
+  tab.set_frame_rate(10)
+  wait(200ms)
+  tab
+}
+
+pub fn hold(tab: BrowserTab, key: Str, time: Duration) {
+  tab.key_down(key)
+  wait(time)
+  tab.key_up(key)
+}
+
+pub fn drop_cube(tab: BrowserTab, shuffle: Duration = 0s) {
+  hold(tab, "right", shuffle)
+  hold(tab, "space", 1200ms)
+  wait(1s)
+}
+
+pub type Inks = neither | pink | blue | both
+
+// The inks of a cube at a point of the world, in millimetres, while the pile is low. Only a cube is
+// printed in flat colour, so every pixel of a row has to agree, apart from a fleck or two.
+pub fn cube_at(tab: BrowserTab, x: F64, height: F64) -> Inks {
+  sheet = tab.bounding_box(css("canvas"))
+  scale = min(sheet.width / 335.0, sheet.height / 270.0)
+  across = (x + 250.0) * scale + 0.4 * (sheet.width - 335.0 * scale)
+  down = sheet.height - (height + 2.0 + 40.0) * scale
+  row = List.filled_by(9, i => inks_at(tab, across + F64(i - 4), down))
+  Inks.all.first_where(inks => row.count(other => other == inks) >= 7) else :neither
+}
+
+fn inks_at(tab: BrowserTab, x: F64, y: F64) -> Inks {
+  color = tab.color_at(css("canvas"), x, y)
+  match (color.r > color.g + 15, color.b > color.r + 10) {
+    (true, true) => :both
+    (true, false) if color.g < 185 => :pink
+    (false, true) if color.g > 130 => :blue
+    else => :neither
+  }
+}

@@ -1,0 +1,44 @@
+import ../rules/night { Intent, stare_ms }
+import ../rules/helpers { drop_after, spend }
+import ./camera { camera_for }
+
+type Shuffles = List<u8> where it.size <= 8
+
+test "a look shows the illusion, and ends with the inks in register" (
+  rock: Rock,
+  shuffles: Shuffles,
+  wait: u8,
+) {
+  var night = Night(rock)
+  drop_after(edit night, shuffle_ms: 1200)
+  for shuffle in shuffles { drop_after(edit night, shuffle_ms: 300 + Int(shuffle)) }
+  spend(edit night, 3 * Int(wait))
+  believed = night.memory.cubes.map(place => F64(place))
+
+  night.look()
+  spend(edit night, 1000)
+  expect impression.blue_strength(night) == 1.0 and impression.drift(night) > 0.0
+  expect pink_cubes(night).filter(cube => cube.strength > 0.0).map(cube => cube.x) == believed
+
+  // The player is already trying to turn away again.
+  spend(edit night, stare_ms - 1005, Intent { shuffle: :right })
+  (pink, blue) = (pink_cubes(night), blue_cubes(night.world))
+  expect pink.size == shuffles.size + 1 and blue.size == pink.size
+  expect blue.all(cube => pink.has(cube))
+  expect impression.drift(night) < 0.000_001
+}
+
+test "with its back turned, a hit and a miss leave the same picture" {
+  var hit = Night(:loaf), miss = Night(:loaf)
+  drop_after(edit hit, shuffle_ms: 1100)
+  drop_after(edit miss, shuffle_ms: 0)
+  spend(edit hit, 1000)
+  spend(edit miss, 1000)
+  expect hit.world.pile.cubes.size == 1 and miss.world.pile.cubes.size == 0
+  for night in [hit, miss] {
+    expect pink_cubes(night) == [Cube { x: 0.0, height: 44.0 }]
+    expect impression.blue_strength(night) == 0.0 and impression.mood(night) == :smug
+  }
+
+  expect camera_for(hit) == camera_for(miss)
+}
