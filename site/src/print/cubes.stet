@@ -9,37 +9,44 @@ import ./impression { correction }
 // `x` and `height` are those of its middle, and `strength` is how much ink it has.
 pub data Cube { x: F64, height: F64, angle: F64 = 0.0, strength: F64 = 1.0 }
 
-fn stacked(rock: Rock, level: Int, place: Int) -> Cube {
-  Cube { x: F64(place), height: summit(rock, level) + F64(half_cube) }
-}
-
 pub fn blue_cubes(world: World) -> List<Cube> {
-  var cubes = List<Cube>()
-  for level, place in world.pile.cubes { cubes.push(stacked(world.rock, level, place)) }
+  var cubes = stacked(world.rock, world.pile.cubes) + fallen(world).reversed()
   if world.falling is some(cube) {
     cubes.push(Cube { x: cube.x, height: cube.height + F64(half_cube) })
   }
 
-  cubes + world.strays.map(stray => Cube { x: stray.x, height: stray.height, angle: stray.angle })
+  cubes
 }
 
-// During a look, each remembered cube travels to where a real one is: first those on the pile, and
-// then those that have fallen most recently.
+// Both plates list the pile, and then the fallen cubes from the latest back. So during a look, each
+// pink cube can travel to the blue one that has the same position in the list.
 pub fn pink_cubes(night: Night) -> List<Cube> {
-  var cubes = List<Cube>()
-  for level, place in night.last_belief().cubes {
-    cubes.push(stacked(night.world.rock, level, place))
-  }
-
+  belief = night.last_belief()
+  var cubes =
+    stacked(night.world.rock, belief.cubes) + fallen(night.world)[..belief.fallen].reversed()
   if not night.is_looking() {
     if imagined_fall(night) is some(cube) { cubes.push(cube) }
     return cubes
   }
 
-  var real = blue_cubes(night.world)
-  real[night.world.pile.cubes.size..].reverse()
+  real = blue_cubes(night.world)
   List.filled_by(real.size, i => {
     between(cubes.get(i) else Cube { ..real[i], strength: 0.0 }, real[i], correction(night))
+  })
+}
+
+fn stacked(rock: Rock, places: [Int]) -> List<Cube> {
+  List.filled_by(places.size, level => {
+    Cube { x: F64(places[level]), height: summit(rock, level) + F64(half_cube) }
+  })
+}
+
+// Each rolls a different distance toward the viewer, which puts it lower on the sheet.
+fn fallen(world: World) -> List<Cube> {
+  List.filled_by(world.strays.size, i => {
+    stray = world.strays[i]
+    nearness = F64(8 + i * 13 % 29) * ease(stray.height, from: 70.0, to: F64(half_cube))
+    Cube { x: stray.x, height: stray.height - nearness, angle: stray.angle }
   })
 }
 

@@ -42,3 +42,16 @@ test "with its back turned, a hit and a miss leave the same picture" {
 
   expect camera_for(hit) == camera_for(miss)
 }
+
+test "a fallen cube that has been seen is remembered where it lies" {
+  var night = Night(:loaf)
+  drop_after(edit night)
+  spend(edit night, 1000)
+  night.look()
+  spend(edit night, stare_ms)
+  seen = blue_cubes(night.world)
+  drop_after(edit night)
+  spend(edit night, 1000)
+  expect night.world.strays.size == 2
+  expect pink_cubes(night) == [Cube { x: 0.0, height: 44.0 }, seen[0]]
+}

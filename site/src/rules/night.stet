@@ -17,8 +17,13 @@ pub const stare_ms = 2200
 // How far above the remembered pile a cube is let go.
 pub const clearance = 18.0
 
-// The pile as the wombat remembers it, and the time of night when it last saw anything.
-pub data Memory { cubes: List<Int> = [], as_of_ms: Int = 0 }
+// The pile as the wombat remembers it, how many cubes it knows to have fallen, and the time of
+// night when it last saw anything.
+pub data Memory { cubes: List<Int> = [], fallen: Size = 0, as_of_ms: Int = 0 }
+
+fn sight_of(world: World, as_of_ms: Int) -> Memory {
+  Memory { cubes: world.pile.cubes, fallen: world.strays.size, as_of_ms }
+}
 
 // While it looks, `illusion` is what it believed until it turned.
 pub type Gaze = away | looking(illusion: Memory)
@@ -37,10 +42,14 @@ pub type Night {
 }
   // Whenever the wombat faces the pile, what it believes is what's there.
   claim if @gaze is :looking(_) {
-    @memory.cubes == @world.pile.cubes and @memory.as_of_ms == @elapsed_ms
+    @memory.cubes == @world.pile.cubes
+      and @memory.fallen == @world.strays.size
+      and @memory.as_of_ms == @elapsed_ms
   }
   // The wombat never underrates its pile, so aiming above the pink one clears the blue one.
   claim @world.pile.cubes.size <= @memory.cubes.size
+  // It may be wrong about where its cubes are, but never about how many there are.
+  claim @memory.cubes.size + @memory.fallen == @world.landed
   claim 0 <= @elapsed_ms <= night_ms
 
 pub fn Night.new(rock: Rock, weather_seconds: F64 = 0.0) -> Night {
@@ -79,7 +88,7 @@ pub fn Night.look(edit self) {
   @looks += 1
   @elapsed_ms = min(@elapsed_ms + look_cost_ms, night_ms)
   @gaze = :looking(@memory)
-  @memory = Memory { cubes: @world.pile.cubes, as_of_ms: @elapsed_ms }
+  @memory = sight_of(@world, @elapsed_ms)
   @ms_since_turn = 0
   @wombat.lower()
 }
@@ -114,7 +123,7 @@ pub fn Night.step(edit self, intent: Intent) -> Landing? {
   if landing is not none {
     match @gaze {
       :away => @memory.cubes.push(top_of(@memory.cubes))
-      :looking(_) => @memory.cubes = @world.pile.cubes
+      :looking(_) => @memory = sight_of(@world, @elapsed_ms)
     }
   }
 

@@ -21,7 +21,7 @@ test "cubes that miss are remembered as perfect, until the wombat looks" {
   expect night.memory.cubes == [0, 0] and night.world.pile.cubes == []
   night.look()
   expect night.gaze == :looking(Memory { cubes: [0, 0], as_of_ms: 0 })
-  expect night.memory == Memory { cubes: [], as_of_ms: 11_000 }
+  expect night.memory == Memory { cubes: [], fallen: 2, as_of_ms: 11_000 }
 }
 
 test "a look can't be cut short, and holding on costs no more" {

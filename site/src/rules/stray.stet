@@ -7,14 +7,15 @@ import ./rock { Rock }
 const radius = F64(half_cube)
 const bounce = 0.35
 const slowest_bounce = 60.0
-const glancing_speed = 70.0
 
-// `x` and `height` are those of its middle, and `speed` is outward, toward `side`.
+// `x` and `height` are those of its middle, and `speed` is outward, toward `side`. Anything
+// that it glances off sends it outward at `glancing_speed` or more.
 pub data Stray {
   x: F64,
   height: F64,
   side: Side,
   speed: F64,
+  glancing_speed: F64,
   climb: F64 = 0.0,
   angle: F64 = 0.0,
   is_resting: Bool = false,
@@ -28,7 +29,7 @@ pub fn Stray.step(edit self, rock: Rock, standing: [Int]) {
   next_height = @height + @climb * step_seconds
   if is_blocked(@x, next_height, rock, standing) {
     @climb *= 0.8
-    @speed = max(@speed, glancing_speed)
+    @speed = max(@speed, @glancing_speed)
   } else if next_height > radius {
     @height = next_height
   } else {

@@ -52,7 +52,10 @@ pub fn World.step(edit self) -> Landing? {
   @falling = none
   @landed += 1
   landing = @pile.land(cube.x.round().to_int_clamped())
-  if landing.spill is some(spill) { @strays.append(strays_from(spill, @rock, @pile.cubes.size)) }
+  if landing.spill is some(spill) {
+    @strays.append(strays_from(spill, @rock, @pile.cubes.size, @weather_seconds))
+  }
+
   landing
 }
 
@@ -65,8 +68,9 @@ fn blown(cube: Falling, breeze: F64) -> Falling {
   }
 }
 
-// The column swings out from where it broke, so its higher cubes leave faster.
-fn strays_from(spill: Spill, rock: Rock, level: Int) -> List<Stray> {
+// The column swings out from where it broke, so its higher cubes leave faster. No two bounce
+// quite alike.
+fn strays_from(spill: Spill, rock: Rock, level: Int, seconds: F64) -> List<Stray> {
   claim result.size == spill.cubes.size
 
   List.filled_by(spill.cubes.size, i => Stray {
@@ -74,5 +78,6 @@ fn strays_from(spill: Spill, rock: Rock, level: Int) -> List<Stray> {
     height: summit(rock, level + i) + F64(half_cube),
     side: spill.side,
     speed: 34.0 * F64(i + 1).sqrt(),
+    glancing_speed: 85.0 + 35.0 * (9.0 * seconds + 2.4 * F64(i)).sin(),
   })
 }
