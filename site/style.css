@@ -66,3 +66,50 @@ canvas {
   outline: 2px solid var(--blue);
   box-shadow: 6px -5px var(--pink);
 }
+
+.gauges {
+  display: flex;
+  align-items: center;
+  gap: 0.1rem 1.5rem;
+  color: var(--blue);
+  white-space: nowrap;
+}
+
+.gauges b { font: 700 0.95rem var(--font-heading) }
+.believed { min-width: 9.5rem; color: var(--pink-text) }
+
+.clock {
+  display: flex;
+  flex: 1;
+  align-items: center;
+  gap: 0.6rem;
+}
+
+.clock b { min-width: 5.2rem; text-align: right }
+
+progress {
+  flex: 1;
+  width: 0;
+  height: 0.7rem;
+  border: 2px solid var(--blue);
+  border-radius: 0;
+  background: none;
+  appearance: none;
+}
+
+progress::-webkit-progress-bar { background: none }
+progress::-webkit-progress-value { border-radius: 0; background: var(--blue) }
+progress::-moz-progress-bar { border-radius: 0; background: var(--blue) }
+
+/* This keeps one height whatever it says, so that the picture doesn't jump while you aim. */
+.captions {
+  display: grid;
+  flex: none;
+  align-content: center;
+  height: 3.5rem;
+  text-align: center;
+}
+
+.caption { color: var(--blue); font: 700 1.15rem / 1.3 var(--font-heading) }
+.caption small { color: inherit; font: 400 1rem var(--font-sans) }
+.thought { color: var(--pink-text); font-size: 1.2rem; font-style: italic }

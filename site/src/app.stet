@@ -1,4 +1,5 @@
 import ./controls
+import ./readouts { Captions, Gauges }
 import ./stage { Stage }
 
 view Page() {
@@ -10,6 +11,10 @@ view Page() {
         "For anatomical reasons, it must do this facing away."
       </p>
     </header>
-    <div class="stage"><Stage/></div>
+    <div class="stage">
+      <Gauges/>
+      <Stage/>
+      <Captions/>
+    </div>
   </main>
 }

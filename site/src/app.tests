@@ -41,3 +41,48 @@ test "a cube that missed stays on the pink pile until the wombat looks" {
   wait(1500ms)
   expect cube_at(tab, 0.0, 44.0) == :neither
 }
+
+test "the caption says which way each cube erred, whatever the wombat thinks" {
+  tab = open_game()
+  expect tab.texts(css(".caption")) == ["Not a sound in the bush."]
+  drop_cube(tab)
+  expect tab.texts(css(".caption")) == ["Cube 1: Whiff, wide to the left. Then a thud."]
+  expect tab.texts(css(".thought")) == ["“Perfect.”"]
+  drop_cube(tab, shuffle: 3s)
+  expect tab.texts(css(".caption")) == ["Cube 2: Whiff, wide to the right. Then a thud."]
+  expect tab.texts(css(".believed")) == ["Believed: 2 cubes"]
+
+  tab.press("l")
+  expect tab.texts(css(".thought")) == ["“Ah. I had counted 2, and I see 0.”"]
+  expect tab.texts(css(".believed")) == ["Believed: 0 cubes"]
+}
+
+test "a cube that's watched as it lands gets its caption too" {
+  tab = open_game()
+  hold(tab, "space", 1200ms)
+  tab.press("l")
+  wait(500ms)
+  expect tab.texts(css(".caption")) == ["Cube 1: Whiff, wide to the left. Then a thud."]
+  expect tab.texts(css(".believed")) == ["Believed: 0 cubes"]
+}
+
+test "a look costs half an hour, however often it's asked for and however long it lasts" {
+  tab = open_game()
+  tab.press("l")
+  wait(3s)
+  expect tab.texts(css(".clock b")) == ["9:00 pm"]
+  hold(tab, "right", 2100ms)
+  expect tab.texts(css(".clock b")) == ["9:10 pm"]
+  tab.press("l")
+  tab.press("l")
+  wait(5s)
+  expect tab.texts(css(".clock b")) == ["9:40 pm"]
+}
+
+test "a tap drops nothing, and the wombat says why" {
+  tab = open_game()
+  hold(tab, "space", 300ms)
+  wait(1s)
+  expect tab.texts(css(".believed")) == ["Believed: 0 cubes"]
+  expect tab.texts(css(".thought")) == ["“Too soon. I must hold until the cube appears.”"]
+}

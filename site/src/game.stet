@@ -9,6 +9,7 @@ const longest_frame_ms = 250.0
 
 pub var night = new_night(:loaf)
 pub var camera = camera_for(@night)
+pub var let_go_early = false
 var unspent_ms = 0.0
 
 fn new_night(rock: Rock) -> Night { Night(rock, weather_seconds: F64(Random.below(600))) }
@@ -21,9 +22,12 @@ pub fn advance(frame_ms: F64, intent: Intent) {
     _ = @night.step(intent)
   }
 
+  if @night.wombat.is_raising { @let_go_early = false }
   @camera.glide(camera_for(@night), ms)
 }
 
-pub fn release() { _ = @night.release() }
+pub fn release() {
+  if not @night.is_looking() { @let_go_early = not @night.release() }
+}
 
 pub fn look() { @night.look() }

@@ -10,6 +10,7 @@ import ./press { Ink, Press }
 
 const outline = "M-7-9.4H7Q9.4-9.4 9.4-7V7Q9.4 9.4 7 9.4H-7Q-9.4 9.4-9.4 7V-7Q-9.4-9.4-7-9.4Z"
 const shaded_side = "M5-9.4H7Q9.4-9.4 9.4-7V7Q9.4 9.4 7 9.4H-7Q-9.4 9.4-9.4 6H3Q5 6 5 4Z"
+const plumb_line = "M0 13V27"
 const fibres = "M-6-4l3-1.5M-1 1l3 1M-6 2.5l1.5.5M1-5l1 1"
 
 // The paper is cleared for both piles before either is inked, so that neither hides the other.
@@ -35,21 +36,14 @@ pub fn draw_aim(press: Press, night: Night) {
 
   at_cube(press, ghost, () => {
     draw_dashes(press, Path2D(outline))
-    draw_dashes(press, Path2D("M0 13V27"))
+    draw_dashes(press, Path2D(plumb_line))
   })
 
-  if not wombat.is_raising { return }
-  cube = Cube {
-    x: wombat.rump_x(),
-    height: wombat.rump_height() + F64(half_cube),
-    strength: ease(wombat.lift, from: 0.85),
-  }
-
+  if not wombat.is_ready() { return }
+  cube = Cube { x: wombat.rump_x(), height: wombat.rump_height() + F64(half_cube) }
   clear_for(press, cube)
   ink_cube(press, cube, :pink)
-  if wombat.is_ready() {
-    at_cube(press, cube, () => draw_dashes(press, Path2D("M0 13V27")))
-  }
+  at_cube(press, cube, () => draw_dashes(press, Path2D(plumb_line)))
 }
 
 fn draw_dashes(press: Press, shape: Path2D) {

@@ -5,6 +5,7 @@ import math { tau }
 import random
 
 const paper = "#f7efdd"
+const typeface = "Superclarendon, Rockwell, 'Bookman Old Style', 'DejaVu Serif', serif"
 const tint_count = 32
 
 // Each ink's screen is a square tile with `dots` dots, set at its own angle to avoid moiré.
@@ -67,6 +68,15 @@ pub fn Press.tint(self, shape: Path2D, ink: Ink, coverage: F64) {
 pub fn Press.line(self, shape: Path2D, ink: Ink, width: F64) {
   @pen.global_composite_operation = :multiply
   @stroke(shape, ink.color, width)
+}
+
+// The words are centred on the pen's position.
+pub fn Press.letter(self, words: Str, ink: Ink, size: F64) {
+  @pen.global_composite_operation = :multiply
+  @pen.fill_style = ink.color
+  @pen.font = "bold {size}px {typeface}"
+  @pen.text_align = :center
+  @pen.fill_text(words, 0, 0.34 * size)
 }
 
 // Leaves the shape, and a margin round it, as bare paper.

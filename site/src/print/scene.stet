@@ -3,6 +3,7 @@ import browser
 import ../rules/night { Night }
 import ./camera { Camera }
 import ./impression
+import ./lettering { draw_noise }
 import ./piles { draw_aim, draw_piles }
 import ./press { Press }
 import ./scenery
@@ -22,5 +23,6 @@ pub fn draw_scene(press: Press, night: Night, camera: Camera) {
     draw_wombat(press, night.wombat, impression.mood(night), impression.facing(night), drift)
     draw_piles(press, night)
     draw_aim(press, night)
+    draw_noise(press, night)
   })
 }

@@ -39,6 +39,8 @@ pub type Night {
   pub readonly ms_since_turn: Int = stare_ms,
   pub readonly elapsed_ms: Int = 0,
   pub readonly looks: Int = 0,
+  pub readonly last_landing: Landing? = none,
+  pub readonly ms_since_landing: Int = 0,
 }
   // Whenever the wombat faces the pile, what it believes is what's there.
   claim if @gaze is :looking(_) {
@@ -117,10 +119,14 @@ pub fn Night.step(edit self, intent: Intent) -> Landing? {
     @memory.cubes == if result is none { believed } else { believed + [believed.last() else 0] }
   }
 
+  claim @last_landing == if result is none { old @last_landing } else { result }
   claim old @elapsed_ms <= @elapsed_ms <= old @elapsed_ms + step_ms
 
   landing = @world.step()
+  @ms_since_landing += step_ms
   if landing is not none {
+    @last_landing = landing
+    @ms_since_landing = 0
     match @gaze {
       :away => @memory.cubes.push(top_of(@memory.cubes))
       :looking(_) => @memory = sight_of(@world, @elapsed_ms)

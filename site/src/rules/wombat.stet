@@ -44,7 +44,7 @@ pub fn Wombat.rump_height(self) -> F64 { @full_height * ease(@lift, to: 0.85) }
 
 // Two rhythms are mixed, so that one swing doesn't end where the last one did.
 fn Wombat.sway_at(self, seconds: F64) -> F64 {
-  width = (9.0 + @full_height / 32.0) * (1.0 + @strain)
+  width = (9.0 + @full_height / 22.0) * (1.0 + @strain)
   width * (0.75 * (seconds * 3.1).sin() + 0.25 * (seconds * 1.3).sin())
 }
 

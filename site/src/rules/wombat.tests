@@ -28,7 +28,9 @@ test "a raised rump sways about the stance, and the feet stay planted" {
 
   expect wombat.stance == -34.0
   expect offsets.any(x => x > 6.0) and offsets.any(x => x < -6.0)
-  expect offsets.all(x => x.abs() < 18.0)
+
+  // At this height the sway reaches 13.5 mm, and by now the strain has added two fifths.
+  expect offsets.all(x => x.abs() < 18.9)
 }
 
 test "a cube leaves from the rump, and the wombat staggers forward and sinks" {

@@ -1,0 +1,63 @@
+// The words for the time of night, and for what the wombat is thinking.
+import ./rules/night { Night, ms_per_minute }
+
+const dusk_hour = 21
+
+// To the last ten minutes, so that it can be read as it runs.
+pub fn time_of_night(elapsed_ms: Int) -> Text {
+  minutes = elapsed_ms / ms_per_minute / 10 * 10
+  hour = (dusk_hour + minutes / 60) % 24
+  half_of_day = if hour < 12 { "am" } else { "pm" }
+  "{(hour + 11) % 12 + 1}:{(minutes % 60).zero_pad(2)} {half_of_day}"
+}
+
+const self_praise: List<Text> = [
+  "Perfect.",
+  "Perfect again.",
+  "I have a gift.",
+  "Like a spirit level with fur.",
+  "That is the sound of quality.",
+  "No need to check that one.",
+  "They will speak of this in the burrows.",
+  "Plumb. Utterly plumb.",
+  "And Mother wanted me to dig.",
+  "Looking is for amateurs.",
+  "I could do this with my back turned.",
+  "It may be visible from Tasmania.",
+  "One almost wishes for a challenge.",
+]
+
+// Until the first cube is down, these double as instructions.
+pub fn thought(night: Night, let_go_early: Bool) -> Text {
+  if not night.has_begun() { return "A fine rock. I shall shuffle backward toward it." }
+  if night.gaze is :looking(illusion) { return on_seeing(illusion.cubes, night.memory.cubes) }
+  if night.is_dawn() { return "My masterpiece." }
+  if let_go_early { return "Too soon. I must hold until the cube appears." }
+
+  landed = night.world.landed
+  if landed > 0 { return self_praise[(landed - 1) % self_praise.size] }
+  if night.wombat.is_raising or night.world.falling is not none {
+    "Steady. I let go as the cube sways over the rock."
+  } else if night.wombat.stance.abs() < 7.0 {
+    "About here. Now I raise the rump, and hold it."
+  } else {
+    "I shuffle until the outline is over the rock."
+  }
+}
+
+fn on_seeing(believed: [Int], real: [Int]) -> Text {
+  if believed == real {
+    "Exactly as I thought."
+  } else if believed.size == real.size {
+    "All there. Somebody has been nudging it."
+  } else {
+    "Ah. I had counted {believed.size}, and I see {real.size}."
+  }
+}
+
+expect time_of_night(0) == "9:00 pm" and time_of_night(35_999) == "11:50 pm"
+expect time_of_night(36_000) == "12:00 am" and time_of_night(96_000) == "5:00 am"
+
+expect on_seeing([0, 0], [0, 0]) == "Exactly as I thought."
+expect on_seeing([0, 0], [0, 3]) == "All there. Somebody has been nudging it."
+expect on_seeing([0, 0, 0], [4]) == "Ah. I had counted 3, and I see 1."

@@ -1,0 +1,38 @@
+// The words that are printed in the picture itself.
+import browser
+import ../rules/hearing { noise_of, side_of }
+import ../rules/motion { ease }
+import ../rules/night { Night }
+import ../rules/pile { top_of }
+import ../rules/world { summit }
+import ./press { Press }
+
+// The latest landing's noise, on a sign that points the way it erred. It's printed beside the top
+// of the pink pile, since the real one's height is a secret.
+pub fn draw_noise(press: Press, night: Night) {
+  landing = night.last_landing else return
+  age = F64(night.ms_since_landing)
+  direction = side_of(landing.error)?.sign else 0.0
+  believed = night.last_belief().cubes
+  top = summit(night.world.rock, believed.size)
+  size = max(1.0, (top / 170.0).sqrt())
+  press.faded(1.0 - ease(age, from: 1000.0, to: 1300.0), () => {
+    press.at(F64(top_of(believed)), -top, () => {
+      press.pen.scale(size, size)
+      press.pen.translate(
+        direction * (38.0 + 6.0 * ease(age, to: 200.0)),
+        if direction == 0.0 { -16.0 } else { 6.0 },
+      )
+      press.pen.rotate(-0.1 * direction)
+      draw_sign(press, noise_of(landing.error.abs()).word, direction)
+    })
+  })
+}
+
+fn draw_sign(press: Press, word: Str, direction: F64) {
+  (left_tip, right_tip) = (min(-25.0, 35.0 * direction), max(25.0, 35.0 * direction))
+  sign = Path2D("M-25-10H25L{right_tip} 0L25 10H-25L{left_tip} 0Z")
+  press.knock_out(sign, margin: 1.8)
+  press.line(sign, :blue, 1.2)
+  press.letter(word, :blue, 11.5)
+}

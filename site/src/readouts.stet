@@ -1,0 +1,37 @@
+// The lines of type above and below the picture.
+import ./game
+import ./narration { thought, time_of_night }
+import ./rules/hearing { aftermath, caption }
+import ./rules/night { night_ms }
+
+pub view Gauges() {
+  <div class="gauges">
+    <p class="believed">
+      "Believed: " <b>{game.night.memory.cubes.size.with_noun("cube", "cubes")}</b>
+    </p>
+    <div class="clock">
+      <b role="timer">{time_of_night(game.night.elapsed_ms)}</b>
+      <progress
+        aria-label="Night used up"
+        max="200"
+        value={200 * game.night.elapsed_ms / night_ms}
+      ></progress>
+      <span>"dawn"</span>
+    </div>
+  </div>
+}
+
+// The latest landing's caption stays up whatever else is happening, until the next one replaces it.
+pub view Captions() {
+  <div class="captions">
+    <p class="caption" role="status">
+      if game.night.last_landing is some(landing) {
+        <small>"Cube {game.night.world.landed}: "</small>
+        "{caption(landing)} {aftermath(landing.cubes_lost())}"
+      } else {
+        "Not a sound in the bush."
+      }
+    </p>
+    <p class="thought">"“{thought(game.night, game.let_go_early)}”"</p>
+  </div>
+}
