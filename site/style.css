@@ -113,3 +113,39 @@ progress::-moz-progress-bar { border-radius: 0; background: var(--blue) }
 .caption { color: var(--blue); font: 700 1.15rem / 1.3 var(--font-heading) }
 .caption small { color: inherit; font: 400 1rem var(--font-sans) }
 .thought { color: var(--pink-text); font-size: 1.2rem; font-style: italic }
+
+aside {
+  grid-area: side;
+  display: flex;
+  flex-direction: column;
+  gap: 1rem;
+}
+
+aside > button { align-self: start; margin-top: auto }
+
+button {
+  border: 2px solid var(--blue);
+  background: none;
+  box-shadow: none;
+  color: var(--blue);
+  font: 700 0.95rem var(--font-heading);
+}
+
+button:hover:enabled { box-shadow: 3px -2px var(--pink) }
+button[aria-pressed="true"] { background: var(--pale-pink); color: var(--overprint) }
+
+.legend { display: grid; gap: 0.4rem; margin: 0; padding: 0; list-style: none }
+.legend li { position: relative; margin: 0; padding-left: 1.6rem }
+.legend .real { --swatch: var(--blue); color: var(--blue) }
+.legend .remembered { --swatch: var(--pink); color: var(--pink-text) }
+
+.legend li::before {
+  content: "";
+  position: absolute;
+  top: 0.2rem;
+  left: 0;
+  width: 1rem;
+  height: 1rem;
+  border-radius: 3px;
+  background: var(--swatch, var(--overprint));
+}

@@ -1,6 +1,10 @@
+import ./audio { SoundSwitch }
 import ./controls
 import ./readouts { Captions, Gauges }
+import ./speaker { Speaker, WebAudio }
 import ./stage { Stage }
+
+with Speaker = WebAudio {}
 
 view Page() {
   <main on.keydown={controls.key_down(event)} on.keyup={controls.key_up(event)}>
@@ -16,5 +20,19 @@ view Page() {
       <Stage/>
       <Captions/>
     </div>
+    <aside>
+      <Legend/>
+      <SoundSwitch/>
+    </aside>
   </main>
+}
+
+view Legend() {
+  <ul class="legend">
+    <li class="real"><b>"Blue"</b>" is how things are."</li>
+    <li class="remembered">
+      <b>"Pink"</b>" is how the wombat remembers them. In pink, every cube lands perfectly."
+    </li>
+    <li><b>"Listen."</b>" A falling note erred to the left, and a rising one to the right."</li>
+  </ul>
 }

@@ -1,5 +1,6 @@
 import test_tabs { css, open_tab, wait }
 import ./helpers { cube_at, drop_cube, hold, open_game }
+import ./rules/hearing { Sound }
 
 with test_tabs
 
@@ -85,4 +86,26 @@ test "a tap drops nothing, and the wombat says why" {
   wait(1s)
   expect tab.texts(css(".believed")) == ["Believed: 0 cubes"]
   expect tab.texts(css(".thought")) == ["“Too soon. I must hold until the cube appears.”"]
+}
+
+type SilentSpeaker {}
+
+SilentSpeaker is Speaker {
+  fn wake(self) {}
+  fn play(self, _sound: Sound) {}
+}
+
+test "each landing sounds once, on its own side, unless sound is off"
+    with Speaker = SilentSpeaker {} {
+  tab = open_game()
+  drop_cube(tab)
+  drop_cube(tab, shuffle: 3s)
+  expect Speaker.play.calls.map(call => call.args.sound.pan) == [-85, 85]
+
+  tab.click("Sound")
+  drop_cube(tab)
+  expect tab.texts(css(".believed")) == ["Believed: 3 cubes"]
+  expect Speaker.play.calls.size == 2
+  tab.reload()
+  expect tab.attribute("Sound", "aria-pressed") == "false"
 }

@@ -1,4 +1,5 @@
 // Turns what the player holds down into what the wombat means to do.
+import ./audio
 import ./game
 import ./rules/night { Intent }
 
@@ -19,7 +20,10 @@ pub live intent = Intent {
 fn is_held(control: Control) -> Bool { @held.any((_, other) => other == control) }
 
 fn let_go(holder: Str) {
-  if @held.swap_remove(holder) == :raise and not is_held(:raise) { game.release() }
+  if @held.swap_remove(holder) == :raise and not is_held(:raise) {
+    audio.wake()
+    game.release()
+  }
 }
 
 // A key that's let go in another window is never reported. The rump sinks without dropping a cube.

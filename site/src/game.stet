@@ -1,4 +1,5 @@
 // The night that's being played, and the loop that moves it on.
+import ./audio
 import ./print/camera { camera_for }
 import ./rules/motion { step_ms }
 import ./rules/night { Intent, Night }
@@ -19,7 +20,7 @@ pub fn advance(frame_ms: F64, intent: Intent) {
   @unspent_ms += ms
   while @unspent_ms >= F64(step_ms) {
     @unspent_ms -= F64(step_ms)
-    _ = @night.step(intent)
+    if @night.step(intent) is some(landing) { audio.announce(landing) }
   }
 
   if @night.wombat.is_raising { @let_go_early = false }

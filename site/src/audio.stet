@@ -1,0 +1,27 @@
+// Whether the player wants sound, and the switch for it.
+import icons { Icon }
+import storage
+import ./rules/hearing { sound_of }
+import ./rules/pile { Landing }
+import ./speaker { Speaker }
+
+live has_sound = storage.slot("has-sound", true)
+
+pub fn wake() {
+  if @has_sound.value { Speaker.wake() }
+}
+
+pub fn announce(landing: Landing) {
+  if @has_sound.value { Speaker.play(sound_of(landing)) }
+}
+
+pub view SoundSwitch() {
+  <button
+    class="small"
+    aria-pressed={@has_sound.value}
+    on.click={@has_sound.set(not @has_sound.value)}
+  >
+    <Icon name={if @has_sound.value { icons.volume_2 } else { icons.volume_x }}/>
+    "Sound"
+  </button>
+}
