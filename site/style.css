@@ -149,3 +149,56 @@ button[aria-pressed="true"] { background: var(--pale-pink); color: var(--overpri
   border-radius: 3px;
   background: var(--swatch, var(--overprint));
 }
+
+.controls {
+  display: grid;
+  grid-template-columns: 1fr 1fr 1.6fr 1.3fr;
+  gap: 0.6rem;
+}
+
+.controls button {
+  display: grid;
+  gap: 0;
+  place-content: center;
+  min-width: 0;
+  height: 3.4rem;
+  padding: 0;
+  touch-action: none;
+  -webkit-user-select: none;
+  user-select: none;
+}
+
+.controls small { color: inherit; font: 400 0.9rem var(--font-sans) }
+.controls .hold-raise[aria-pressed="false"] { background: var(--blue); color: var(--paper) }
+
+/* On a narrow screen the game comes first, and the rest is below it. */
+@media (width < 56rem) {
+  main {
+    grid-template: "header" "stage" "side" / minmax(0, 1fr);
+    gap: 0.4rem;
+    height: auto;
+    max-height: none;
+    padding: 0.75rem 0.9rem 1.5rem;
+  }
+
+  main > header p { font-size: 0.9rem; line-height: 1.2 }
+  h1 { margin-bottom: 0.25rem; font-size: min(6.6vw, 2rem) }
+  aside { margin-top: 1rem }
+  .stage { height: max(100svh - 8.25rem, 22rem); gap: 0.45rem }
+}
+
+@media (width < 36rem) {
+  .stage { min-height: 30rem }
+  .gauges { flex-wrap: wrap; justify-content: space-between; font-size: 0.95rem }
+  .gauges b { font-size: 0.85rem }
+  .clock { flex-basis: 100% }
+  .clock b { min-width: 4.4rem; text-align: left }
+  .captions { height: 4rem }
+  .caption, .caption small { font-size: 0.92rem }
+  .thought { font-size: 1rem }
+  .controls { grid-template-columns: 1fr 1.1fr 1.35fr 1.1fr; gap: 0.3rem }
+  .controls button, .controls small { font-size: min(3.3vw, 0.85rem) }
+  .keys { display: none }
+}
+
+@media (hover: none) { .keys { display: none } }

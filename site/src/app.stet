@@ -19,6 +19,7 @@ view Page() {
       <Gauges/>
       <Stage/>
       <Captions/>
+      <controls.Buttons/>
     </div>
     <aside>
       <Legend/>

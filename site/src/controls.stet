@@ -1,11 +1,15 @@
 // Turns what the player holds down into what the wombat means to do.
 import ./audio
 import ./game
-import ./rules/night { Intent }
+import ./rules/night { Intent, look_cost_ms, ms_per_minute }
 
-type Control = forward | backward | raise
+table Control | label: Str   | hint: Str {
+  forward     | "Forward"    | "← key"
+  backward    | "Backward"   | "→ key"
+  raise       | "Raise rump" | "hold Space, then let go"
+}
 
-// What's held, by the name of the key that's holding it.
+// What's held, by the name of the key or the pointer that's holding it.
 var held = Map<Text, Control>()
 
 pub live intent = Intent {
@@ -53,4 +57,35 @@ pub fn key_up(event: KeyEvent) {
   // Otherwise Space would also press whichever button has the focus.
   if @held.has(event.code) { event.prevent_default() }
   let_go(event.code)
+}
+
+fn pointer_name(event: PointerEvent) -> Text { "pointer {event.id}" }
+
+pub view Buttons() {
+  <div class="controls">
+    for control in Control.all { <HoldButton control={control}/> }
+    // A button that's really disabled would swallow the keys while it has the focus.
+    <button aria-label="Look" aria-disabled={not game.night.can_look()} on.click={game.look()}>
+      "Look"
+      <small><span class="keys">"L key, "</span>"costs {look_cost_ms / ms_per_minute} min"</small>
+    </button>
+  </div>
+}
+
+// The empty `on.pointermove` makes it follow a pointer that slides off it.
+view HoldButton(control: Control) {
+  <button
+    class="hold-{control.name}"
+    aria-label={control.label}
+    aria-pressed={is_held(control)}
+    on.pointerdown={if event.button == 0 { @held[pointer_name(event)] = control }}
+    on.pointermove={}
+    on.pointerup={let_go(pointer_name(event))}
+    on.pointercancel={_ = @held.swap_remove(pointer_name(event))}
+    on.contextmenu.prevent={}
+    on.keydown.enter.prevent={@held[event.code] = control}
+  >
+    {control.label}
+    <small class="keys">{control.hint}</small>
+  </button>
 }

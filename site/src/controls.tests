@@ -1,0 +1,77 @@
+import test_tabs { BrowserTab, css, wait }
+import ./helpers { hold, open_game }
+
+with test_tabs
+
+fn cubes_dropped(tab: BrowserTab) -> Text {
+  wait(1s)
+  tab.texts(css(".believed b"))[0]
+}
+
+test "the buttons play a cube, even if the pointer slides off before it lets go" {
+  tab = open_game()
+  tab.hover("Backward")
+  tab.pointer_down()
+  wait(1200ms)
+  tab.pointer_up()
+  expect tab.texts(css(".thought")) == ["“About here. Now I raise the rump, and hold it.”"]
+
+  tab.hover("Raise rump")
+  tab.pointer_down()
+  wait(1s)
+  tab.point_at(css("canvas"), 50.0, 50.0)
+  tab.pointer_up()
+  expect cubes_dropped(tab) == "1 cube"
+  tab.click("Look")
+  expect tab.name_of(css("canvas")) == "The wombat faces The Loaf, and sees 1 cube."
+}
+
+test "an interrupted touch drops nothing" {
+  tab = open_game()
+  tab.finger_down("Raise rump", 20.0, 20.0)
+  wait(1200ms)
+  expect tab.attribute("Raise rump", "aria-pressed") == "true"
+  tab.cancel_touch()
+  expect tab.attribute("Raise rump", "aria-pressed") == "false"
+  expect cubes_dropped(tab) == "0 cubes"
+}
+
+test "leaving the tab with Space held drops nothing, and the night waits" {
+  tab = open_game()
+  tab.key_down("space")
+  wait(1200ms)
+  tab.hide()
+  wait(10m)
+  tab.show()
+  expect tab.attribute("Raise rump", "aria-pressed") == "false"
+  tab.key_up("space")
+  expect cubes_dropped(tab) == "0 cubes"
+  expect tab.texts(css(".clock b")) == ["9:10 pm"]
+}
+
+test "with both a key and a finger down, the cube waits for the last to let go" {
+  tab = open_game()
+  tab.finger_down("Raise rump", 20.0, 20.0)
+  hold(tab, "space", 1200ms)
+  expect cubes_dropped(tab) == "0 cubes"
+  tab.finger_up()
+  expect cubes_dropped(tab) == "1 cube"
+}
+
+test "Enter holds a focused button, and Space never presses one" {
+  tab = open_game()
+  tab.focus("Raise rump")
+  hold(tab, "enter", 1200ms)
+  expect cubes_dropped(tab) == "1 cube"
+  tab.focus("Look")
+  hold(tab, "space", 1200ms)
+  expect cubes_dropped(tab) == "2 cubes"
+}
+
+test "the picture and the buttons fit a phone's screen together" {
+  tab = open_game()
+  tab.resize(360, 640)
+  buttons = tab.bounding_box(css(".controls"))
+  expect buttons.y + buttons.height <= 640.0 and tab.bounding_box(css("canvas")).height > 300.0
+  expect not tab.overflows_horizontally(css("html, .controls button"))
+}
