@@ -97,8 +97,8 @@ progress {
   appearance: none;
 }
 
-progress::-webkit-progress-bar { background: none }
-progress::-webkit-progress-value { border-radius: 0; background: var(--blue) }
+progress::-webkit-progress-bar { height: 100%; background: none }
+progress::-webkit-progress-value { height: 100%; border-radius: 0; background: var(--blue) }
 progress::-moz-progress-bar { border-radius: 0; background: var(--blue) }
 
 /* This keeps one height whatever it says, so that the picture doesn't jump while you aim. */
@@ -170,6 +170,32 @@ button[aria-pressed="true"] { background: var(--pale-pink); color: var(--overpri
 
 .controls small { color: inherit; font: 400 0.9rem var(--font-sans) }
 .controls .hold-raise[aria-pressed="false"] { background: var(--blue); color: var(--paper) }
+
+.controls.choices { grid-template-columns: none; grid-auto-flow: column; grid-auto-columns: 1fr }
+
+h2 {
+  color: var(--blue);
+  font: 700 0.78rem var(--font-heading);
+  letter-spacing: 0.08em;
+  text-transform: uppercase;
+}
+
+.report { display: grid; gap: 0.4rem; padding: 0.75rem 0.9rem; border: 4px double var(--blue) }
+.report dl { display: block; margin: 0 }
+.report dl div { display: flex; justify-content: space-between; border-bottom: 1px dotted }
+.report :is(dt, dd) { margin: 0; color: inherit; font: inherit }
+.report dd { font-weight: 700 }
+.claimed { color: var(--pink-text) }
+.remark { font-style: italic }
+
+.stamp {
+  justify-self: end;
+  padding: 0.1rem 0.6rem;
+  border: 3px solid;
+  color: var(--blue);
+  font: 800 1.1rem var(--font-heading);
+  rotate: -5deg;
+}
 
 /* On a narrow screen the game comes first, and the rest is below it. */
 @media (width < 56rem) {

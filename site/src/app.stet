@@ -1,5 +1,7 @@
 import ./audio { SoundSwitch }
 import ./controls
+import ./game
+import ./morning { Choices, ReportCard }
 import ./readouts { Captions, Gauges }
 import ./speaker { Speaker, WebAudio }
 import ./stage { Stage }
@@ -19,10 +21,10 @@ view Page() {
       <Gauges/>
       <Stage/>
       <Captions/>
-      <controls.Buttons/>
+      if game.report is none { <controls.Buttons/> } else { <Choices/> }
     </div>
     <aside>
-      <Legend/>
+      if game.report is some(report) { <ReportCard report={report}/> } else { <Legend/> }
       <SoundSwitch/>
     </aside>
   </main>

@@ -47,6 +47,9 @@ table control_for(code: Str) -> Control? {
 
 pub fn key_down(event: KeyEvent) {
   if event.ctrl or event.meta or event.alt { return }
+
+  // After the verdict the keys belong to the browser again, apart from any that are still held.
+  if game.report is not none and not @held.has(event.code) { return }
   if event.key is "l" | "L" and not event.repeat { game.look() }
   control = control_for(event.code) else return
   event.prevent_default()
@@ -61,8 +64,9 @@ pub fn key_up(event: KeyEvent) {
 
 fn pointer_name(event: PointerEvent) -> Text { "pointer {event.id}" }
 
+// These go away at the verdict, and so may never hear the end of a press from the night before.
 pub view Buttons() {
-  <div class="controls">
+  <div class="controls" on.mount={@held = Map<Text, Control>()}>
     for control in Control.all { <HoldButton control={control}/> }
     // A button that's really disabled would swallow the keys while it has the focus.
     <button aria-label="Look" aria-disabled={not game.night.can_look()} on.click={game.look()}>

@@ -1,6 +1,7 @@
 // The night that's being played, and the loop that moves it on.
 import ./audio
 import ./print/camera { camera_for }
+import ./rules/inspection { Report, inspect, verdict_ms }
 import ./rules/motion { step_ms }
 import ./rules/night { Intent, Night }
 import ./rules/rock { Rock }
@@ -12,6 +13,14 @@ pub var night = new_night(:loaf)
 pub var camera = camera_for(@night)
 pub var let_go_early = false
 var unspent_ms = 0.0
+
+// This is none until the inspector has spoken.
+pub live report: Report? = if @night.morning_ms >= verdict_ms { inspect(@night) } else { none }
+
+pub fn begin(rock: Rock) {
+  @night = new_night(rock)
+  @let_go_early = false
+}
 
 fn new_night(rock: Rock) -> Night { Night(rock, weather_seconds: F64(Random.below(600))) }
 

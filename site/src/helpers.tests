@@ -1,5 +1,5 @@
 // Steps and questions that the page's tests share.
-import test_tabs { BrowserTab, css, open_tab, wait }
+import test_tabs { BrowserTab, becomes_true, css, open_tab, wait }
 
 // Ten frames a second keeps the tests quick, and every wait here is a whole number of them.
 pub fn open_game() -> BrowserTab {
@@ -21,14 +21,21 @@ pub fn drop_cube(tab: BrowserTab, shuffle: Duration = 0s) {
   wait(1s)
 }
 
+pub fn wait_for_verdict(tab: BrowserTab) {
+  tab.set_frame_rate(4)
+  expect becomes_true(101s, () => tab.is_visible("Another night"))
+  tab.set_frame_rate(10)
+}
+
 pub type Inks = neither | pink | blue | both
 
 // The inks of a cube at a point of the world, in millimetres, while the pile is low. Only a cube is
-// printed in flat colour, so every pixel of a row has to agree, apart from a fleck or two.
-pub fn cube_at(tab: BrowserTab, x: F64, height: F64) -> Inks {
+// printed in flat colour, so every pixel of a row has to agree, apart from a fleck or two. `span`
+// is the width that the camera takes in, which is greater at dawn.
+pub fn cube_at(tab: BrowserTab, x: F64, height: F64, span: F64 = 335.0) -> Inks {
   sheet = tab.bounding_box(css("canvas"))
-  scale = min(sheet.width / 335.0, sheet.height / 270.0)
-  across = (x + 250.0) * scale + 0.4 * (sheet.width - 335.0 * scale)
+  scale = min(sheet.width / span, sheet.height / 270.0)
+  across = (x + 250.0) * scale + 0.4 * (sheet.width - span * scale)
   down = sheet.height - (height + 2.0 + 40.0) * scale
   row = List.filled_by(9, i => inks_at(tab, across + F64(i - 4), down))
   Inks.all.first_where(inks => row.count(other => other == inks) >= 7) else :neither

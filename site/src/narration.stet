@@ -1,4 +1,5 @@
 // The words for the time of night, and for what the wombat is thinking.
+import ./rules/inspection { verdict_ms }
 import ./rules/night { Night, ms_per_minute }
 
 const dusk_hour = 21
@@ -30,6 +31,7 @@ const self_praise: List<Text> = [
 // Until the first cube is down, these double as instructions.
 pub fn thought(night: Night, let_go_early: Bool) -> Text {
   if not night.has_begun() { return "A fine rock. I shall shuffle backward toward it." }
+  if night.morning_ms >= verdict_ms { return "Adequate! Wait until Mother hears." }
   if night.gaze is :looking(illusion) { return on_seeing(illusion.cubes, night.memory.cubes) }
   if night.is_dawn() { return "My masterpiece." }
   if let_go_early { return "Too soon. I must hold until the cube appears." }

@@ -2,6 +2,7 @@
 import ./game
 import ./narration { thought, time_of_night }
 import ./rules/hearing { aftermath, caption }
+import ./rules/inspection { verdict }
 import ./rules/night { night_ms }
 
 pub view Gauges() {
@@ -21,11 +22,13 @@ pub view Gauges() {
   </div>
 }
 
-// The latest landing's caption stays up whatever else is happening, until the next one replaces it.
+// The latest landing's caption stays up through a look, until another landing or the verdict.
 pub view Captions() {
   <div class="captions">
     <p class="caption" role="status">
-      if game.night.last_landing is some(landing) {
+      if game.report is some(report) {
+        "The inspector measures {report.height} mm, and says, “{verdict}”"
+      } else if game.night.last_landing is some(landing) {
         <small>"Cube {game.night.world.landed}: "</small>
         "{caption(landing)} {aftermath(landing.cubes_lost())}"
       } else {

@@ -18,7 +18,7 @@ pub fn camera_for(night: Night) -> Camera {
   count = max(night.last_belief().cubes.size, night.memory.cubes.size)
   Camera {
     left: -250.0,
-    right: 85.0,
+    right: if night.is_dawn() { 222.0 } else { 85.0 },
     height: max(summit(night.world.rock, count) + headroom, 230.0),
   }
 }

@@ -28,9 +28,11 @@ pub fn drift(night: Night) -> F64 {
   widest_drift * (1.0 - (3.0 * (remembered_hour(night) - hour(night))).exp())
 }
 
-// How much ink the real cubes have. They're gone before there's time to drop another.
+// How much ink the real cubes have. They're gone before there's time to drop another, and come
+// back in the morning.
 pub fn blue_strength(night: Night) -> F64 {
-  if night.is_looking() { facing(night) } else { 1.0 - ease(F64(night.ms_since_turn), to: fade_ms) }
+  if night.is_looking() { return facing(night) }
+  max(1.0 - ease(F64(night.ms_since_turn), to: fade_ms), ease(F64(night.morning_ms), to: fade_ms))
 }
 
 pub fn facing(night: Night) -> F64 {

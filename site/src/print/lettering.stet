@@ -29,10 +29,11 @@ pub fn draw_noise(press: Press, night: Night) {
   })
 }
 
-fn draw_sign(press: Press, word: Str, direction: F64) {
+// It points left if `direction` is -1, right if it's 1, and neither way if it's 0.
+pub fn draw_sign(press: Press, word: Str, direction: F64) {
   (left_tip, right_tip) = (min(-25.0, 35.0 * direction), max(25.0, 35.0 * direction))
   sign = Path2D("M-25-10H25L{right_tip} 0L25 10H-25L{left_tip} 0Z")
   press.knock_out(sign, margin: 1.8)
   press.line(sign, :blue, 1.2)
-  press.letter(word, :blue, 11.5)
+  press.letter(word, :blue, size: 11.0, room: 43.0)
 }

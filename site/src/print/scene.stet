@@ -3,6 +3,7 @@ import browser
 import ../rules/night { Night }
 import ./camera { Camera }
 import ./impression
+import ./inspector_figure { draw_inspection }
 import ./lettering { draw_noise }
 import ./piles { draw_aim, draw_piles }
 import ./press { Press }
@@ -21,6 +22,7 @@ pub fn draw_scene(press: Press, night: Night, camera: Camera) {
     scenery.draw_bush(press, frame, drift, night.world.breeze() / 30.0)
     scenery.draw_rock(press, night.world.rock)
     draw_wombat(press, night.wombat, impression.mood(night), impression.facing(night), drift)
+    if night.is_over() { draw_inspection(press, night) }
     draw_piles(press, night)
     draw_aim(press, night)
     draw_noise(press, night)

@@ -20,6 +20,17 @@ pub fn draw_sky(press: Press, frame: Frame, hour: F64) {
   }
 
   press.faded(1.0 - daylight, () => draw_stars(press, frame))
+  press.faded(daylight, () => press.at(-130.0, mix(0.0, -112.0, daylight), () => draw_sun(press)))
+}
+
+fn draw_sun(press: Press) {
+  for _ in 0..14 {
+    press.pen.rotate(pi / 7.0)
+    press.knock_out(Path2D("M0 0L1400-110V110Z"))
+  }
+
+  press.knock_out(disc(0.0, 0.0, 44.0), margin: 5.0)
+  press.line(disc(0.0, 0.0, 44.0), :blue, 1.0)
 }
 
 fn draw_stars(press: Press, frame: Frame) {
@@ -71,7 +82,7 @@ pub fn draw_bush(press: Press, frame: Frame, drift: F64, bend: F64) {
   press.line(hills, :blue, 0.7)
   press.at(drift, -0.6 * drift, () => press.tint(hills, :pink, 0.07))
 
-  for (x, size) in [(-520.0, 1.2), (-345.0, 0.8), (-232.0, 1.0), (196.0, 0.85), (330.0, 1.25)] {
+  for (x, size) in [(-520.0, 1.2), (-345.0, 0.8), (-232.0, 1.0), (238.0, 0.85), (370.0, 1.25)] {
     press.at(x, -8.0, () => draw_gum_tree(press, size, drift, bend))
   }
 

@@ -38,6 +38,7 @@ pub type Night {
   pub readonly gaze: Gaze = :looking(Memory {}),
   pub readonly ms_since_turn: Int = stare_ms,
   pub readonly elapsed_ms: Int = 0,
+  pub readonly morning_ms: Int = 0,
   pub readonly looks: Int = 0,
   pub readonly last_landing: Landing? = none,
   pub readonly ms_since_landing: Int = 0,
@@ -133,6 +134,7 @@ pub fn Night.step(edit self, intent: Intent) -> Landing? {
     }
   }
 
+  if @is_over() { @morning_ms += step_ms }
   @act(if @is_dawn() { Intent {} } else { intent })
   landing
 }

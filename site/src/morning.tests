@@ -1,0 +1,55 @@
+import test_tabs { css, wait }
+import ./helpers { cube_at, drop_cube, hold, open_game, wait_for_verdict }
+
+with test_tabs
+
+test "at dawn the blue pile returns, and is measured and found adequate" {
+  set_time_limit(120s)
+  tab = open_game()
+  drop_cube(tab, shuffle: 1s)
+  drop_cube(tab, shuffle: 2s)
+  drop_cube(tab, shuffle: 2s)
+  wait_for_verdict(tab)
+  expect tab.texts(css(".clock b")) == ["5:00 am"]
+  expect tab.texts(css(".caption")) == ["The inspector measures 20 mm, and says, “Adequate.”"]
+  expect tab.texts(css(".report dl div"))
+    == ["Height 20 mm", "Cubes claimed 3", "Cubes standing 1", "Cubes elsewhere 2", "Looks taken 0"]
+  expect tab.texts(css(".remark")) == ["More of a patio, really."]
+  expect cube_at(tab, 0.0, 44.0, span: 472.0) == :both
+  expect cube_at(tab, 0.0, 84.0, span: 472.0) == :pink
+
+  tab.press("space")
+  expect tab.texts(css(".clock b")) == ["9:00 pm"] and tab.count(css(".report")) == 0
+  expect tab.texts(css(".believed")) == ["Believed: 0 cubes"]
+}
+
+// The first round takes 8.5 of the night's 96 seconds, and the others 6.3. The last comes too late.
+test "a night can be spent entirely on looking" {
+  set_time_limit(120s)
+  tab = open_game()
+  tab.set_frame_rate(4)
+  for _ in 0..16 {
+    hold(tab, "left", 2500ms)
+    tab.press("l")
+  }
+
+  wait(4s)
+  expect tab.texts(css(".report dd")) == ["0 mm", "0", "0", "0", "15"]
+}
+
+test "what's held through dawn neither skips the verdict nor starts the next night" {
+  set_time_limit(120s)
+  tab = open_game()
+  tab.key_down("space")
+  tab.hover("Backward")
+  tab.pointer_down()
+  wait_for_verdict(tab)
+  tab.key_repeat("space")
+  tab.key_up("space")
+  tab.pointer_up()
+  expect tab.texts(css(".report dd")) == ["0 mm", "0", "0", "0", "0"]
+
+  tab.click("Another night")
+  wait(1s)
+  expect tab.name_of(css("canvas")) == "The wombat faces The Loaf, and sees 0 cubes."
+}

@@ -1,0 +1,48 @@
+// The inspector's report at dawn.
+import ./night { Night }
+import ./pile { cube_size, top_of }
+
+// The inspector has never been known to say anything else.
+pub const verdict = "Adequate."
+
+// How far into the morning the inspector has arrived, has measured, and speaks.
+pub const arrived_ms = 1900
+pub const measured_ms = 3000
+pub const verdict_ms = 3900
+
+// `height` is in millimetres. So is `lean`, which is how far right of the rock's middle the top is.
+pub data Report { height: Int, standing: Int, believed: Int, fallen: Int, lean: Int, looks: Int }
+
+pub fn inspect(night: Night) -> Report {
+  // Only the real pile counts, and every cube is accounted for.
+  claim result.standing == night.world.pile.cubes.size and result.height == 20 * result.standing
+  claim result.standing + result.fallen == night.world.landed
+  claim result.standing <= result.believed
+
+  cubes = night.world.pile.cubes
+  Report {
+    height: cubes.size * cube_size,
+    standing: cubes.size,
+    believed: night.memory.cubes.size,
+    fallen: night.world.strays.size,
+    lean: top_of(cubes),
+    looks: night.looks,
+  }
+}
+
+pub fn Report.remark(self) -> Text {
+  if @standing + @fallen == 0 { return "The rock has been left in excellent condition." }
+  if @standing == 0 { return "The ground has been thoroughly covered." }
+  if @standing >= 18 {
+    return "I was obliged to tilt my head. I shall be claiming for it."
+  }
+
+  if @believed >= 2 * @standing + 3 { return "Most of the work appears to be conceptual." }
+  if @looks >= 6 { return "Applicant is reminded which end does the work." }
+  if @fallen > @standing { return "More of a patio, really." }
+  if @lean.abs() >= 9 { return "Nobody is to breathe near it." }
+  if @standing >= 8 and @looks == 0 { return "Never looked once. I suspect a mirror." }
+  if @standing >= 8 { return "I have seen taller. I would rather not say where." }
+  if @standing == 1 { return "A pile, in the legal sense." }
+  "Would be noticed by a short passer-by."
+}
