@@ -118,7 +118,10 @@ aside {
   grid-area: side;
   display: flex;
   flex-direction: column;
-  gap: 1rem;
+  gap: 0.9rem;
+  margin: -0.3rem;
+  padding: 0.3rem;
+  overflow-y: auto;
 }
 
 aside > button { align-self: start; margin-top: auto }
@@ -197,6 +200,22 @@ h2 {
   rotate: -5deg;
 }
 
+.rocks { display: grid; gap: 0.35rem }
+.rocks div { display: grid; border: 2px solid var(--blue) }
+.rocks p { color: var(--blue); font-style: italic }
+.rocks small { color: inherit; font: 400 0.95rem var(--font-sans) }
+
+.rocks button {
+  justify-content: space-between;
+  height: 2rem;
+  min-height: 0;
+  padding: 0 0.7rem;
+  border: 0;
+  border-radius: 0;
+}
+
+.rocks button:hover:enabled { box-shadow: inset 4px 0 var(--pink) }
+
 /* On a narrow screen the game comes first, and the rest is below it. */
 @media (width < 56rem) {
   main {
@@ -210,6 +229,7 @@ h2 {
   main > header p { font-size: 0.9rem; line-height: 1.2 }
   h1 { margin-bottom: 0.25rem; font-size: min(6.6vw, 2rem) }
   aside { margin-top: 1rem }
+  .rocks button { height: 2.75rem }
   .stage { height: max(100svh - 8.25rem, 22rem); gap: 0.45rem }
 }
 

@@ -3,6 +3,7 @@ import ./controls
 import ./game
 import ./morning { Choices, ReportCard }
 import ./readouts { Captions, Gauges }
+import ./rock_list { RockList }
 import ./speaker { Speaker, WebAudio }
 import ./stage { Stage }
 
@@ -25,6 +26,7 @@ view Page() {
     </div>
     <aside>
       if game.report is some(report) { <ReportCard report={report}/> } else { <Legend/> }
+      <RockList/>
       <SoundSwitch/>
     </aside>
   </main>

@@ -1,6 +1,7 @@
 // The night that's being played, and the loop that moves it on.
 import ./audio
 import ./print/camera { camera_for }
+import ./records
 import ./rules/inspection { Report, inspect, verdict_ms }
 import ./rules/motion { step_ms }
 import ./rules/night { Intent, Night }
@@ -16,6 +17,12 @@ var unspent_ms = 0.0
 
 // This is none until the inspector has spoken.
 pub live report: Report? = if @night.morning_ms >= verdict_ms { inspect(@night) } else { none }
+
+task keep_record {
+  run while @report is not none
+
+  records.enter(@night.world.rock, inspect(@night).height)
+}
 
 pub fn begin(rock: Rock) {
   @night = new_night(rock)

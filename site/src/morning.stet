@@ -20,5 +20,8 @@ pub view ReportCard(report: Report) {
 pub view Choices() {
   <div class="controls choices">
     <button autofocus on.click={game.begin(game.night.world.rock)}>"Another night"</button>
+    if game.night.world.rock.next() is some(rock) {
+      <button on.click={game.begin(rock)}>"Next rock"</button>
+    }
   </div>
 }

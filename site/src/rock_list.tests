@@ -1,0 +1,43 @@
+import test_tabs { css }
+import ./helpers { drop_cube, open_game, wait_for_verdict }
+
+with test_tabs
+
+test "picking a rock in the middle of a night starts afresh, and records nothing" {
+  tab = open_game()
+  drop_cube(tab, shuffle: 1s)
+  tab.click("The Thumb")
+  expect tab.name_of(css("canvas")) == "The wombat faces The Thumb, and sees 0 cubes."
+  expect tab.texts(css(".clock b")) == ["9:00 pm"]
+  expect tab.texts(css(".caption")) == ["Not a sound in the bush."]
+  expect tab.texts(css(".rocks p")) == ["Narrow, and the wind can't decide."]
+  expect tab.texts(css(".rocks button"))
+    == ["The Loaf", "The Bishop", "The Heap", "The Thumb", "The Hubris"]
+
+  // The rock's button still has the focus, and Space mustn't press it again.
+  drop_cube(tab)
+  expect tab.texts(css(".believed")) == ["Believed: 1 cube"]
+}
+
+test "the real height is recorded for its own rock, and outlasts a reload" {
+  set_time_limit(120s)
+  tab = open_game()
+  drop_cube(tab, shuffle: 1s)
+  drop_cube(tab, shuffle: 2s)
+  wait_for_verdict(tab)
+  tab.click("Next rock")
+  expect tab.name_of(css("canvas")) == "The wombat faces The Bishop, and sees 0 cubes."
+  tab.reload()
+  expect tab.texts(css(".rocks button"))[..2] == ["The Loaf best 20 mm", "The Bishop"]
+}
+
+test "a worse night leaves the record standing" {
+  set_time_limit(120s)
+  tab = open_game()
+  tab.store(:local, "records", `{"heights":{"hubris":60}}`)
+  tab.click("The Hubris best 60 mm")
+  drop_cube(tab)
+  wait_for_verdict(tab)
+  expect tab.texts(css(".rocks button")).last() == "The Hubris best 60 mm"
+  expect not tab.is_visible("Next rock")
+}
