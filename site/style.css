@@ -70,13 +70,14 @@ canvas {
 .gauges {
   display: flex;
   align-items: center;
-  gap: 0.1rem 1.5rem;
+  gap: 0.1rem 0.75rem;
   color: var(--blue);
   white-space: nowrap;
 }
 
 .gauges b { font: 700 0.95rem var(--font-heading) }
-.believed { min-width: 9.5rem; color: var(--pink-text) }
+.believed { min-width: 9rem; color: var(--pink-text) }
+.breeze { min-width: 8rem }
 
 .clock {
   display: flex;
@@ -237,6 +238,7 @@ h2 {
   .stage { min-height: 30rem }
   .gauges { flex-wrap: wrap; justify-content: space-between; font-size: 0.95rem }
   .gauges b { font-size: 0.85rem }
+  .breeze { text-align: right }
   .clock { flex-basis: 100% }
   .clock b { min-width: 4.4rem; text-align: left }
   .captions { height: 4rem }

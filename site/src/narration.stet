@@ -1,4 +1,4 @@
-// The words for the time of night, and for what the wombat is thinking.
+// The words for the time of night, the breeze, and what the wombat is thinking.
 import ./rules/inspection { verdict_ms }
 import ./rules/night { Night, ms_per_minute }
 
@@ -10,6 +10,12 @@ pub fn time_of_night(elapsed_ms: Int) -> Text {
   hour = (dusk_hour + minutes / 60) % 24
   half_of_day = if hour < 12 { "am" } else { "pm" }
   "{(hour + 11) % 12 + 1}:{(minutes % 60).zero_pad(2)} {half_of_day}"
+}
+
+pub fn describe_breeze(speed: F64) -> Text {
+  if speed.abs() < 3.0 { return "still" }
+  force = if speed.abs() < 10.0 { "light" } else if speed.abs() < 20.0 { "fresh" } else { "rude" }
+  if speed < 0.0 { "← {force}" } else { "{force} →" }
 }
 
 const self_praise: List<Text> = [
@@ -59,6 +65,8 @@ fn on_seeing(believed: [Int], real: [Int]) -> Text {
 
 expect time_of_night(0) == "9:00 pm" and time_of_night(35_999) == "11:50 pm"
 expect time_of_night(36_000) == "12:00 am" and time_of_night(96_000) == "5:00 am"
+
+expect [2.0, -5.0, 13.0, -25.0].map(describe_breeze) == ["still", "← light", "fresh →", "← rude"]
 
 expect on_seeing([0, 0], [0, 0]) == "Exactly as I thought."
 expect on_seeing([0, 0], [0, 3]) == "All there. Somebody has been nudging it."

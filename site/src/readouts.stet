@@ -1,6 +1,6 @@
 // The lines of type above and below the picture.
 import ./game
-import ./narration { thought, time_of_night }
+import ./narration { describe_breeze, thought, time_of_night }
 import ./rules/hearing { aftermath, caption }
 import ./rules/inspection { verdict }
 import ./rules/night { night_ms }
@@ -10,6 +10,7 @@ pub view Gauges() {
     <p class="believed">
       "Believed: " <b>{game.night.memory.cubes.size.with_noun("cube", "cubes")}</b>
     </p>
+    <p class="breeze">"Breeze: " <b>{describe_breeze(game.night.world.breeze())}</b></p>
     <div class="clock">
       <b role="timer">{time_of_night(game.night.elapsed_ms)}</b>
       <progress

@@ -41,3 +41,11 @@ test "a worse night leaves the record standing" {
   expect tab.texts(css(".rocks button")).last() == "The Hubris best 60 mm"
   expect not tab.is_visible("Next rock")
 }
+
+test "the breeze's gauge agrees with the forecast" {
+  tab = open_game()
+  expect tab.texts(css(".breeze, .rocks p")) == ["Breeze: still", "Low, broad and windless."]
+  tab.click("The Bishop")
+  expect tab.texts(css(".breeze, .rocks p"))
+    == ["Breeze: fresh →", "A steady breeze blows to the right."]
+}

@@ -14,12 +14,14 @@ pub fn draw_scene(press: Press, night: Night, camera: Camera) {
   frame = camera.frame(F64(press.pen.canvas.width), F64(press.pen.canvas.height))
   hour = impression.hour(night)
   drift = impression.drift(night)
+  bend = night.world.breeze() / 30.0
   press.run(() => {
     press.pen.scale(frame.scale, frame.scale)
     press.pen.translate(-frame.left, -frame.top)
     scenery.draw_sky(press, frame, hour)
     scenery.draw_moons(press, frame, hour, impression.remembered_hour(night))
-    scenery.draw_bush(press, frame, drift, night.world.breeze() / 30.0)
+    scenery.draw_wind(press, frame, night.world.air_travel, bend)
+    scenery.draw_bush(press, frame, drift, bend)
     scenery.draw_rock(press, night.world.rock)
     draw_wombat(press, night.wombat, impression.mood(night), impression.facing(night), drift)
     if night.is_over() { draw_inspection(press, night) }

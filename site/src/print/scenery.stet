@@ -45,6 +45,25 @@ fn draw_stars(press: Press, frame: Frame) {
   }
 }
 
+// Curls of wind ride on the air, and are longer the harder it blows.
+pub fn draw_wind(press: Press, frame: Frame, air_travel: F64, bend: F64) {
+  tail = 14.0 + 50.0 * bend.abs()
+  curl =
+    Path2D("M{-tail} 2Q{-tail / 2.0}-3 0 0C11 1 11-11 4-10C0-9 0-5 3-5M{-0.7 * tail} 7Q-12 3 2 6")
+  var rng = random.new(11)
+  for lane in 0..9 {
+    across = (rng.float() + air_travel / mix(70.0, 110.0, rng.float())).floor_mod(1.0)
+    press.at(
+      frame.left + mix(-80.0, frame.width + 80.0, across),
+      frame.top * (0.3 + 0.07 * F64(lane)),
+      () => {
+        press.pen.scale(1.0.copysign(bend), 1)
+        press.faded(ease(bend.abs(), to: 0.35), () => press.knock_out_line(curl, 1.5))
+      },
+    )
+  }
+}
+
 // The pink moon stays wherever the wombat last saw it.
 pub fn draw_moons(press: Press, frame: Frame, hour: F64, remembered_hour: F64) {
   face = disc(0.0, 0.0, 17.0)

@@ -13,6 +13,8 @@ pub type World {
   pub readonly falling: Falling? = none,
   pub readonly strays: List<Stray> = [],
   pub readonly landed: Int = 0,
+  // How far to the right the air has moved since dusk.
+  pub readonly air_travel: F64 = 0.0,
   weather_seconds: F64,
 }
   // Every cube that has come down is either on the pile or off it.
@@ -41,6 +43,7 @@ pub fn World.step(edit self) -> Landing? {
   claim @pile.cubes.size <= old @pile.cubes.size + 1
 
   @weather_seconds += step_seconds
+  @air_travel += @breeze() * step_seconds
   for edit stray in @strays { stray.step(@rock, @pile.cubes) }
 
   cube = blown(try @falling, @breeze())
