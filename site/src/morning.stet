@@ -1,4 +1,5 @@
 // What the page shows once the inspector has spoken.
+import browser
 import ./game
 import ./rules/inspection { Report, verdict }
 
@@ -17,11 +18,20 @@ pub view ReportCard(report: Report) {
   </section>
 }
 
+action keep_print() {
+  skip if running
+
+  canvas = document.element("canvas#scene")
+  picture = await canvas.blob("image/png") else return
+  Files.download(File([picture], "adequate.png"))
+}
+
 pub view Choices() {
   <div class="controls choices">
     <button autofocus on.click={game.begin(game.night.world.rock)}>"Another night"</button>
     if game.night.world.rock.next() is some(rock) {
       <button on.click={game.begin(rock)}>"Next rock"</button>
     }
+    <button on.click={keep_print()}>"Keep the print"</button>
   </div>
 }

@@ -1,4 +1,4 @@
-import test_tabs { css, wait }
+import test_tabs { becomes_true, css, wait }
 import ./helpers { cube_at, drop_cube, hold, open_game, wait_for_verdict }
 
 with test_tabs
@@ -48,6 +48,11 @@ test "what's held through dawn neither skips the verdict nor starts the next nig
   tab.key_up("space")
   tab.pointer_up()
   expect tab.texts(css(".report dd")) == ["0 mm", "0", "0", "0", "0"]
+
+  tab.click("Keep the print")
+  expect becomes_true(5s, () => tab.downloads().size == 1)
+  expect tab.downloads()[0].name == "adequate.png"
+    and tab.downloads()[0].body[1..].starts_with("PNG")
 
   tab.click("Another night")
   wait(1s)

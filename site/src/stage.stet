@@ -40,5 +40,5 @@ live description = {
 }
 
 pub view Stage() {
-  <canvas role="img" aria-label={@description} on.mount={await animate(element)}></canvas>
+  <canvas id="scene" role="img" aria-label={@description} on.mount={await animate(element)}></canvas>
 }
