@@ -109,3 +109,11 @@ test "each landing sounds once, on its own side, unless sound is off"
   tab.reload()
   expect tab.attribute("Sound", "aria-pressed") == "false"
 }
+
+test "the canvas keeps up with a change of screen" {
+  tab = open_game()
+  tab.resize(1000, 700, pixel_ratio: 2.0)
+  wait(200ms)
+  width = tab.bounding_box(css("canvas")).width
+  expect tab.attribute(css("canvas"), "width") == (2.0 * width).to_fixed(0)
+}

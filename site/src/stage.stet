@@ -10,11 +10,12 @@ const finest_pixel_ratio = 2.0
 
 fn animate(canvas: HTMLCanvasElement) {
   pen = canvas.get_context("2d") else return
-  pixel_ratio = window.device_pixel_ratio.clamp(1.0, finest_pixel_ratio)
-  press = Press(pen, pixel_ratio)
+  var press = Press(pen, pixel_ratio())
   var last_frame: F64? = none
   loop {
-    fit(canvas, pixel_ratio)
+    // The ratio changes when the page is zoomed, or is moved to another screen.
+    if press.pixel_ratio != pixel_ratio() { press = Press(pen, pixel_ratio()) }
+    fit(canvas)
     draw_scene(press, game.night, game.camera)
     now = await Window.next_frame()
     game.advance(now - (last_frame else now), controls.intent)
@@ -22,9 +23,11 @@ fn animate(canvas: HTMLCanvasElement) {
   }
 }
 
-fn fit(canvas: HTMLCanvasElement, pixel_ratio: F64) {
-  width = (F64(canvas.client_width) * pixel_ratio).to_int_clamped(low: 1)
-  height = (F64(canvas.client_height) * pixel_ratio).to_int_clamped(low: 1)
+fn pixel_ratio() -> F64 { window.device_pixel_ratio.clamp(1.0, finest_pixel_ratio) }
+
+fn fit(canvas: HTMLCanvasElement) {
+  width = (F64(canvas.client_width) * pixel_ratio()).to_int_clamped(low: 1)
+  height = (F64(canvas.client_height) * pixel_ratio()).to_int_clamped(low: 1)
   if canvas.width != width { canvas.width = width }
   if canvas.height != height { canvas.height = height }
 }

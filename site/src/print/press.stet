@@ -16,6 +16,7 @@ pub table Ink | color: Str | tile: F64 | dots: Int | slope: Int {
 
 pub type Press {
   pub readonly pen: CanvasRenderingContext2D,
+  pub readonly pixel_ratio: F64,
   screens: List<List<CanvasPattern>>,
   grain: CanvasPattern,
 }
@@ -25,7 +26,7 @@ pub fn Press.new(pen: CanvasRenderingContext2D, pixel_ratio: F64) -> Press {
     dot_screen(ink, F64(tint) / F64(tint_count), pixel_ratio)
   }))
 
-  Press { pen, screens, grain: paper_grain(pixel_ratio) }
+  Press { pen, pixel_ratio, screens, grain: paper_grain(pixel_ratio) }
 }
 
 // Whatever `draw` does to the pen's position, scale or strength is undone afterward.
