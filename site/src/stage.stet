@@ -43,5 +43,10 @@ live description = {
 }
 
 pub view Stage() {
-  <canvas id="scene" role="img" aria-label={@description} on.mount={await animate(element)}></canvas>
+  <canvas
+    id="scene"
+    role="img"
+    aria-label={@description}
+    on.mount={await animate(element)}
+  ></canvas>
 }

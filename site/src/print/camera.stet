@@ -7,8 +7,11 @@ import ../rules/world { summit }
 const foreground = 40.0
 const headroom = 125.0
 
+// While the player aims, the camera climbs rather than take in more than this and shrink the cubes.
+const tallest_aiming_view = 370.0
+
 // What has to be in view. A sheet of a different shape shows more than this.
-pub data Camera { left: F64, right: F64, height: F64 }
+pub data Camera { left: F64, right: F64, floor: F64 = 0.0, ceiling: F64 }
 
 // What is in view, and how many pixels there are to a millimetre.
 pub data Frame { left: F64, top: F64, width: F64, height: F64, scale: F64 }
@@ -16,29 +19,33 @@ pub data Frame { left: F64, top: F64, width: F64, height: F64, scale: F64 }
 // It goes by the remembered pile, since following the real one would give a collapse away.
 pub fn camera_for(night: Night) -> Camera {
   count = max(night.last_belief().cubes.size, night.memory.cubes.size)
-  Camera {
-    left: -250.0,
-    right: if night.is_dawn() { 222.0 } else { 85.0 },
-    height: max(summit(night.world.rock, count) + headroom, 230.0),
+  top = summit(night.world.rock, count)
+  if night.is_dawn() {
+    return Camera { left: -250.0, right: 222.0, ceiling: max(top + 45.0, 230.0) }
   }
+
+  ceiling = max(top + headroom, 230.0)
+  floor = if night.is_looking() { 0.0 } else { max(ceiling - tallest_aiming_view, 0.0) }
+  Camera { left: -250.0, right: 85.0, floor, ceiling }
 }
 
 pub fn Camera.glide(edit self, target: Camera, ms: F64) {
-  share = 1.0 - (-ms / 400.0).exp()
+  share = 1.0 - (-ms / 280.0).exp()
   @left = mix(@left, target.left, share)
   @right = mix(@right, target.right, share)
-  @height = mix(@height, target.height, share)
+  @floor = mix(@floor, target.floor, share)
+  @ceiling = mix(@ceiling, target.ceiling, share)
 }
 
 pub fn Camera.frame(self, pixels_wide: F64, pixels_high: F64) -> Frame {
-  scale = min(pixels_wide / (@right - @left), pixels_high / (@height + foreground))
+  scale = min(pixels_wide / (@right - @left), pixels_high / (@ceiling - @floor + foreground))
   (width, height) = (pixels_wide / scale, pixels_high / scale)
   spare = width - (@right - @left)
-  Frame { left: @left - 0.4 * spare, top: foreground - height, width, height, scale }
+  Frame { left: @left - 0.4 * spare, top: foreground - @floor - height, width, height, scale }
 }
 
 test "a frame takes in all that's asked for, with the ground at its foot" {
-  camera = Camera { left: -200.0, right: 100.0, height: 260.0 }
+  camera = Camera { left: -200.0, right: 100.0, ceiling: 260.0 }
   expect camera.frame(800.0, 600.0)
     == Frame { left: -240.0, top: -260.0, width: 400.0, height: 300.0, scale: 2.0 }
   expect camera.frame(300.0, 600.0)

@@ -55,3 +55,12 @@ test "a fallen cube that has been seen is remembered where it lies" {
   expect night.world.strays.size == 2
   expect pink_cubes(night) == [Cube { x: 0.0, height: 44.0 }, seen[0]]
 }
+
+test "the camera climbs with a tall pink pile, and pulls back to the ground for a look" {
+  var night = Night(:loaf)
+  for _ in 0..15 { drop_after(edit night) }
+  spend(edit night, 1500)
+  expect camera_for(night).floor == 89.0 and camera_for(night).ceiling == 459.0
+  night.look()
+  expect camera_for(night).floor == 0.0 and camera_for(night).ceiling == 459.0
+}

@@ -14,15 +14,11 @@ pub fn draw_noise(press: Press, night: Night) {
   age = F64(night.ms_since_landing)
   direction = side_of(landing.error)?.sign else 0.0
   believed = night.last_belief().cubes
-  top = summit(night.world.rock, believed.size)
-  size = max(1.0, (top / 170.0).sqrt())
+  x = F64(top_of(believed)) + direction * (45.0 + 7.0 * ease(age, to: 200.0))
+  height = summit(night.world.rock, believed.size) + (if direction == 0.0 { 56.0 } else { -14.0 })
   press.faded(1.0 - ease(age, from: 1000.0, to: 1300.0), () => {
-    press.at(F64(top_of(believed)), -top, () => {
-      press.pen.scale(size, size)
-      press.pen.translate(
-        direction * (38.0 + 6.0 * ease(age, to: 200.0)),
-        if direction == 0.0 { -16.0 } else { 6.0 },
-      )
+    press.at(x, -height, () => {
+      press.pen.scale(1.2, 1.2)
       press.pen.rotate(-0.1 * direction)
       draw_sign(press, noise_of(landing.error.abs()).word, direction)
     })
