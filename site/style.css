@@ -173,7 +173,9 @@ button[aria-pressed="true"] { background: var(--pale-pink); color: var(--overpri
 }
 
 .controls small { color: inherit; font: 400 0.9rem var(--font-sans) }
-.controls .hold-raise[aria-pressed="false"] { background: var(--blue); color: var(--paper) }
+
+.controls .hold-raise[aria-pressed="false"],
+.choices button:first-child { background: var(--blue); color: var(--paper) }
 
 .controls.choices { grid-template-columns: none; grid-auto-flow: column; grid-auto-columns: 1fr }
 
@@ -217,6 +219,14 @@ h2 {
 
 .rocks button:hover:enabled { box-shadow: inset 4px 0 var(--pink) }
 
+@media (height < 47rem) and (width >= 56rem) {
+  main { row-gap: 0.6rem; padding-block: 0.9rem }
+  main > header, aside { font-size: 0.95rem; line-height: 1.25 }
+  h1 { margin-bottom: 0.4rem; font-size: 1.9rem }
+  aside { gap: 0.6rem }
+  .rocks button { height: 1.65rem }
+}
+
 /* On a narrow screen the game comes first, and the rest is below it. */
 @media (width < 56rem) {
   main {
@@ -228,10 +238,10 @@ h2 {
   }
 
   main > header p { font-size: 0.9rem; line-height: 1.2 }
-  h1 { margin-bottom: 0.25rem; font-size: min(6.6vw, 2rem) }
+  h1 { margin-bottom: 0.25rem; font-size: min(6.2vw, 2rem) }
   aside { margin-top: 1rem }
   .rocks button { height: 2.75rem }
-  .stage { height: max(100svh - 8.25rem, 22rem); gap: 0.45rem }
+  .stage { height: max(100svh - 6.75rem, 22rem); gap: 0.45rem }
 }
 
 @media (width < 36rem) {

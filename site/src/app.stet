@@ -18,7 +18,7 @@ view Page() {
         "For anatomical reasons, it must do this facing away."
       </p>
     </header>
-    <div class="stage">
+    <div id="stage" class="stage">
       <Gauges/>
       <Stage/>
       <Captions/>
@@ -38,6 +38,8 @@ view Legend() {
     <li class="remembered">
       <b>"Pink"</b>" is how the wombat remembers them. In pink, every cube lands perfectly."
     </li>
-    <li><b>"Listen."</b>" A falling note erred to the left, and a rising one to the right."</li>
+    <li>
+      <b>"Listen."</b>" The note falls if a cube errs to the left, and rises if to the right."
+    </li>
   </ul>
 }

@@ -45,7 +45,7 @@ test "a cube that missed stays on the pink pile until the wombat looks" {
 
 test "the caption says which way each cube erred, whatever the wombat thinks" {
   tab = open_game()
-  expect tab.texts(css(".caption")) == ["Not a sound in the bush."]
+  expect tab.texts(css(".caption")) == ["Hold Backward to begin."]
   drop_cube(tab)
   expect tab.texts(css(".caption")) == ["Cube 1: Whiff, wide to the left. Then a thud."]
   expect tab.texts(css(".thought")) == ["“Perfect.”"]

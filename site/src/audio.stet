@@ -7,6 +7,7 @@ import ./speaker { Speaker }
 
 live has_sound = storage.slot("has-sound", true)
 
+// Browsers allow sound as a key goes down, but only as a finger comes up, so both call this.
 pub fn wake() {
   if @has_sound.value { Speaker.wake() }
 }

@@ -3,10 +3,10 @@ import ./audio
 import ./game
 import ./rules/night { Intent, look_cost_ms, ms_per_minute }
 
-table Control | label: Str   | hint: Str {
-  forward     | "Forward"    | "← key"
-  backward    | "Backward"   | "→ key"
-  raise       | "Raise rump" | "hold Space, then let go"
+table Control | label: Str   | key_hint: Str             | touch_hint: Str {
+  forward     | "Forward"    | "hold the ← key"          | "← hold"
+  backward    | "Backward"   | "hold the → key"          | "hold →"
+  raise       | "Raise rump" | "hold Space, then let go" | "hold, then let go"
 }
 
 // What's held, by the name of the key or the pointer that's holding it.
@@ -24,10 +24,8 @@ pub live intent = Intent {
 fn is_held(control: Control) -> Bool { @held.any((_, other) => other == control) }
 
 fn let_go(holder: Str) {
-  if @held.swap_remove(holder) == :raise and not is_held(:raise) {
-    audio.wake()
-    game.release()
-  }
+  audio.wake()
+  if @held.swap_remove(holder) == :raise and not is_held(:raise) { game.release() }
 }
 
 // A key that's let go in another window is never reported. The rump sinks without dropping a cube.
@@ -53,6 +51,7 @@ pub fn key_down(event: KeyEvent) {
   if event.key is "l" | "L" and not event.repeat { game.look() }
   control = control_for(event.code) else return
   event.prevent_default()
+  audio.wake()
   @held[event.code] = control
 }
 
@@ -90,6 +89,7 @@ view HoldButton(control: Control) {
     on.keydown.enter.prevent={@held[event.code] = control}
   >
     {control.label}
-    <small class="keys">{control.hint}</small>
+    <small class="keys">{control.key_hint}</small>
+    <small class="touch">{control.touch_hint}</small>
   </button>
 }

@@ -36,7 +36,7 @@ const self_praise: List<Text> = [
 
 // Until the first cube is down, these double as instructions.
 pub fn thought(night: Night, let_go_early: Bool) -> Text {
-  if not night.has_begun() { return "A fine rock. I shall shuffle backward toward it." }
+  if not night.has_begun() { return "A fine rock. But it lacks something." }
   if night.morning_ms >= verdict_ms { return "Adequate! Wait until Mother hears." }
   if night.gaze is :looking(illusion) { return on_seeing(illusion.cubes, night.memory.cubes) }
   if night.is_dawn() { return "My masterpiece." }

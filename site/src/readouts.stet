@@ -32,8 +32,10 @@ pub view Captions() {
       } else if game.night.last_landing is some(landing) {
         <small>"Cube {game.night.world.landed}: "</small>
         "{caption(landing)} {aftermath(landing.cubes_lost())}"
-      } else {
+      } else if game.night.has_begun() {
         "Not a sound in the bush."
+      } else {
+        "Hold Backward to begin."
       }
     </p>
     <p class="thought">"“{thought(game.night, game.let_go_early)}”"</p>

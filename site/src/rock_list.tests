@@ -9,7 +9,7 @@ test "picking a rock in the middle of a night starts afresh, and records nothing
   tab.click("The Thumb")
   expect tab.name_of(css("canvas")) == "The wombat faces The Thumb, and sees 0 cubes."
   expect tab.texts(css(".clock b")) == ["9:00 pm"]
-  expect tab.texts(css(".caption")) == ["Not a sound in the bush."]
+  expect tab.texts(css(".caption")) == ["Hold Backward to begin."]
   expect tab.texts(css(".rocks p")) == ["Narrow, and the wind can't decide."]
   expect tab.texts(css(".rocks button"))
     == ["The Loaf", "The Bishop", "The Heap", "The Thumb", "The Hubris"]
@@ -48,4 +48,11 @@ test "the breeze's gauge agrees with the forecast" {
   tab.click("The Bishop")
   expect tab.texts(css(".breeze, .rocks p"))
     == ["Breeze: fresh →", "A steady breeze blows to the right."]
+}
+
+test "on a phone, picking a rock scrolls back to the game" {
+  tab = open_game()
+  tab.resize(360, 640)
+  tab.click("The Hubris")
+  expect tab.bounding_box(css("canvas")).y >= 0.0
 }
