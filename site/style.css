@@ -241,7 +241,7 @@ h2 {
   h1 { margin-bottom: 0.25rem; font-size: min(6.2vw, 2rem) }
   aside { margin-top: 1rem }
   .rocks button { height: 2.75rem }
-  .stage { height: max(100svh - 6.75rem, 22rem); gap: 0.45rem }
+  .stage { height: max(100svh - 6.75rem, 22rem); gap: 0.45rem; scroll-margin-top: 8rem }
 }
 
 @media (width < 36rem) {
@@ -256,7 +256,11 @@ h2 {
   .thought { font-size: 1rem }
   .controls { grid-template-columns: 1fr 1.1fr 1.35fr 1.1fr; gap: 0.3rem }
   .controls button, .controls small { font-size: min(3.3vw, 0.85rem) }
-  .keys { display: none }
 }
 
-@media (hover: none) { .keys { display: none } }
+.touch { display: none }
+
+@media (hover: none), (width < 36rem) {
+  .keys { display: none }
+  .touch { display: block }
+}

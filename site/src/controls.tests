@@ -75,3 +75,10 @@ test "the picture and the buttons fit a phone's screen together" {
   expect buttons.y + buttons.height <= 640.0 and tab.bounding_box(css("canvas")).height > 300.0
   expect not tab.overflows_horizontally(css("html, .controls button"))
 }
+
+test "a button names its key only where there's likely to be a keyboard" {
+  tab = open_game()
+  expect tab.texts(css(".hold-raise small")) == ["hold Space, then let go"]
+  tab.resize(360, 640)
+  expect tab.texts(css(".hold-raise small")) == ["hold, then let go"]
+}
