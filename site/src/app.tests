@@ -1,5 +1,5 @@
 import test_tabs { css, open_tab, wait }
-import ./helpers { cube_at, drop_cube, hold, open_game }
+import ./helpers { cube_at, drop_cube, hold, is_bare_paper, open_game }
 import ./rules/hearing { Sound }
 
 with test_tabs
@@ -116,4 +116,29 @@ test "the canvas keeps up with a change of screen" {
   wait(200ms)
   width = tab.bounding_box(css("canvas")).width
   expect tab.attribute(css("canvas"), "width") == (2.0 * width).to_fixed(0)
+}
+
+test "a cube that's said to have erred left is found there, in blue" {
+  tab = open_game()
+  drop_cube(tab, shuffle: 800ms)
+  expect tab.texts(css(".caption")) == ["Cube 1: Scrape, well to the left."]
+  expect cube_at(tab, -13.0, 44.0) == :neither
+  tab.press("l")
+  wait(1s)
+  expect cube_at(tab, -13.0, 44.0) == :blue and cube_at(tab, 13.0, 44.0) == :neither
+  wait(1500ms)
+  expect cube_at(tab, -13.0, 44.0) == :both
+}
+
+test "the noise's sign is printed on the side that the cube erred to" {
+  tab = open_game()
+  drop_cube(tab)
+  expect is_bare_paper(tab, -52.0, 48.5) and not is_bare_paper(tab, 52.0, 48.5)
+  drop_cube(tab, shuffle: 3s)
+  expect is_bare_paper(tab, 52.0, 68.5) and not is_bare_paper(tab, -52.0, 68.5)
+}
+
+test "pressing things at random breaks nothing" {
+  set_time_limit(120s)
+  open_game().run_random_steps(40)
 }

@@ -1,5 +1,5 @@
 // Steps and questions that the page's tests share.
-import test_tabs { BrowserTab, becomes_true, css, open_tab, wait }
+import test_tabs { BrowserTab, TestColor, becomes_true, css, open_tab, wait }
 
 // Ten frames a second keeps the tests quick, and every wait here is a whole number of them.
 pub fn open_game() -> BrowserTab {
@@ -33,16 +33,23 @@ pub type Inks = neither | pink | blue | both
 // printed in flat colour, so every pixel of a row has to agree, apart from a fleck or two. `span`
 // is the width that the camera takes in, which is greater at dawn.
 pub fn cube_at(tab: BrowserTab, x: F64, height: F64, span: F64 = 335.0) -> Inks {
-  sheet = tab.bounding_box(css("canvas"))
-  scale = min(sheet.width / span, sheet.height / 270.0)
-  across = (x + 250.0) * scale + 0.4 * (sheet.width - span * scale)
-  down = sheet.height - (height + 2.0 + 40.0) * scale
-  row = List.filled_by(9, i => inks_at(tab, across + F64(i - 4), down))
+  row = pixels_at(tab, x, height + 2.0, span).map(inks_of)
   Inks.all.first_where(inks => row.count(other => other == inks) >= 7) else :neither
 }
 
-fn inks_at(tab: BrowserTab, x: F64, y: F64) -> Inks {
-  color = tab.color_at(css("canvas"), x, y)
+pub fn is_bare_paper(tab: BrowserTab, x: F64, height: F64) -> Bool {
+  pixels_at(tab, x, height, 335.0).all(color => color.r > 235 and color.g > 225)
+}
+
+fn pixels_at(tab: BrowserTab, x: F64, height: F64, span: F64) -> List<TestColor> {
+  sheet = tab.bounding_box(css("canvas"))
+  scale = min(sheet.width / span, sheet.height / 270.0)
+  across = (x + 250.0) * scale + 0.4 * (sheet.width - span * scale)
+  down = sheet.height - (height + 40.0) * scale
+  List.filled_by(9, i => tab.color_at(css("canvas"), across + F64(i - 4), down))
+}
+
+fn inks_of(color: TestColor) -> Inks {
   match (color.r > color.g + 15, color.b > color.r + 10) {
     (true, true) => :both
     (true, false) if color.g < 185 => :pink

@@ -98,7 +98,8 @@ pub fn Night.look(edit self) {
 
 // Lowers the rump, and drops a cube if it was all the way up. Returns whether one was dropped.
 pub fn Night.release(edit self) -> Bool {
-  // Nothing can be added after dawn.
+  // A cube has to fall before it counts, and none can be dropped after dawn.
+  claim identical(@world.pile, old @world.pile) and identical(@memory, old @memory)
   claim if old @is_dawn() { identical(@world, old @world) }
 
   if @is_dawn() or not @wombat.is_ready() or @world.falling is not none {
@@ -121,6 +122,9 @@ pub fn Night.step(edit self, intent: Intent) -> Landing? {
   }
 
   claim @last_landing == if result is none { old @last_landing } else { result }
+
+  // A look can't be cut short, so the pink plate always has time to get back into register.
+  claim if old @is_looking() and old @ms_since_turn + step_ms < stare_ms { @is_looking() }
   claim old @elapsed_ms <= @elapsed_ms <= old @elapsed_ms + step_ms
 
   landing = @world.step()

@@ -42,6 +42,15 @@ pub fn World.step(edit self) -> Landing? {
   claim if result is not none { @landed == old @landed + 1 and old @falling is not none }
   claim @pile.cubes.size <= old @pile.cubes.size + 1
 
+  // The error that's reported is where the cube really came down, whether or not it stayed there.
+  claim if result is some(landing) {
+    spec stacked = old @pile.cubes + [(old @pile.cubes.last() else 0) + landing.error]
+    match landing.spill {
+      some(spill) => @pile.cubes + spill.cubes == stacked
+      none => @pile.cubes == stacked
+    }
+  }
+
   @weather_seconds += step_seconds
   @air_travel += @breeze() * step_seconds
   for edit stray in @strays { stray.step(@rock, @pile.cubes) }
