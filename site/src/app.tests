@@ -1,5 +1,5 @@
 import test_tabs { css, open_tab, wait }
-import ./helpers { cube_at, drop_cube, hold, is_bare_paper, open_game }
+import ./helpers { cube_at, drop_cube, hold, is_bare_paper, is_free_of_blue, open_game }
 import ./rules/hearing { Sound }
 
 with test_tabs
@@ -78,6 +78,7 @@ test "a look costs half an hour, however often it's asked for and however long i
   tab.press("l")
   wait(5s)
   expect tab.texts(css(".clock b")) == ["9:40 pm"]
+  expect tab.attribute(css("progress"), "value") == "16"
 }
 
 test "a tap drops nothing, and the wombat says why" {
@@ -136,6 +137,20 @@ test "the noise's sign is printed on the side that the cube erred to" {
   expect is_bare_paper(tab, -52.0, 48.5) and not is_bare_paper(tab, 52.0, 48.5)
   drop_cube(tab, shuffle: 3s)
   expect is_bare_paper(tab, 52.0, 68.5) and not is_bare_paper(tab, -52.0, 68.5)
+}
+
+// After turning, three quarters of a second of shuffling takes the stance from -34 to -8.5.
+test "the outline shows the stance, and the held cube shows where it will fall" {
+  tab = open_game()
+  hold(tab, "right", 1s)
+  expect [-24.0, -12.0, -5.0, 7.0].map(x => is_free_of_blue(tab, x, 71.4))
+    == [false, true, true, false]
+  tab.key_down("space")
+  wait(1200ms)
+  expect [-12.0, 0.0, 12.0].map(x => cube_at(tab, x, 62.0)) == [:neither, :pink, :neither]
+  tab.key_up("space")
+  wait(500ms)
+  expect tab.texts(css(".caption")) == ["Cube 1: Clack, dead centre."]
 }
 
 test "pressing things at random breaks nothing" {

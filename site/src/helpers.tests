@@ -41,6 +41,10 @@ pub fn is_bare_paper(tab: BrowserTab, x: F64, height: F64) -> Bool {
   pixels_at(tab, x, height, 335.0).all(color => color.r > 235 and color.g > 225)
 }
 
+pub fn is_free_of_blue(tab: BrowserTab, x: F64, height: F64, span: F64 = 335.0) -> Bool {
+  pixels_at(tab, x, height, span).all(color => color.r > 235)
+}
+
 fn pixels_at(tab: BrowserTab, x: F64, height: F64, span: F64) -> List<TestColor> {
   sheet = tab.bounding_box(css("canvas"))
   scale = min(sheet.width / span, sheet.height / 270.0)

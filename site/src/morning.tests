@@ -1,5 +1,5 @@
 import test_tabs { becomes_true, css, wait }
-import ./helpers { cube_at, drop_cube, hold, open_game, wait_for_verdict }
+import ./helpers { cube_at, drop_cube, hold, is_free_of_blue, open_game, wait_for_verdict }
 
 with test_tabs
 
@@ -17,6 +17,10 @@ test "at dawn the blue pile returns, and is measured and found adequate" {
   expect tab.texts(css(".remark")) == ["More of a patio, really."]
   expect cube_at(tab, 0.0, 44.0, span: 472.0) == :both
   expect cube_at(tab, 0.0, 84.0, span: 472.0) == :pink
+
+  // The tape and its label stop at the top of the real pile, and not of the pink one.
+  expect is_free_of_blue(tab, 62.0, 46.5, span: 472.0)
+    and is_free_of_blue(tab, 16.0, 80.0, span: 472.0)
 
   tab.press("space")
   expect tab.texts(css(".clock b")) == ["9:00 pm"] and tab.count(css(".report")) == 0
