@@ -143,6 +143,7 @@ pub fn Night.step(edit self, intent: Intent) -> Landing? {
   landing
 }
 
+// What the world does in a step by itself. Only the claim above uses this.
 fn left_alone(take world: World) -> (World, Landing?) {
   landing = world.step()
   (world, landing)
