@@ -38,7 +38,8 @@ test "fallen cubes come to rest on the ground, clear of the rock" (
     _ = world.drop_and_wait(Falling { x: F64(place), height })
   }
 
-  for _ in 0..1000 { _ = world.step() }
+  // Five seconds is enough, unless the pile is several times taller than a night has time for.
+  for _ in 0..max(1000, 15 * places.size) { _ = world.step() }
   expect world.strays.size + world.pile.cubes.size == places.size
   for stray in world.strays {
     expect stray.is_resting and stray.height == 10.0
