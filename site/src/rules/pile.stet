@@ -35,6 +35,18 @@ spec fn is_balanced(cubes: [Int], crown: Int, level: Int, end: Int) -> Bool {
   left_edge * (end - level) < cubes[level..end].sum() < right_edge * (end - level)
 }
 
+// Whether the cubes from `level` upward have their centre of mass on or past that edge of what
+// holds them up.
+spec fn overhangs(cubes: [Int], crown: Int, level: Int, side: Side) -> Bool {
+  count = cubes.size - level
+  match side {
+    :left =>
+      cubes[level..].sum() <= count * (if level == 0 { -crown } else { cubes[level - 1] - 10 })
+    :right =>
+      cubes[level..].sum() >= count * (if level == 0 { crown } else { cubes[level - 1] + 10 })
+  }
+}
+
 pub fn Pile.new(crown: Crown) -> Pile { Pile { crown, cubes: [] } }
 
 // The place where the next cube would sit perfectly.
@@ -44,6 +56,7 @@ pub fn top_of(cubes: [Int]) -> Int { cubes.last() else 0 }
 fn tipping_side(cubes: [Int], crown: Crown, level: Int) -> Side? {
   require 0 <= level < cubes.size
   claim (result is none) == is_balanced(cubes, crown, level, cubes.size)
+  claim if result is some(side) { overhangs(cubes, crown, level, side) }
 
   (middle, reach) = if level == 0 { (0, Int(crown)) } else { (cubes[level - 1], half_cube) }
   count = cubes.size - level
@@ -65,6 +78,20 @@ pub fn Pile.land(edit self, place: Int) -> Landing {
   claim match result.spill {
     some(spill) => @cubes + spill.cubes == stacked and spill.cubes.size > 0
     none => @cubes == stacked
+  }
+
+  // What falls had lost its balance, and goes over the edge that it overhung. Every joint above
+  // the break was sound.
+  claim if result.spill is some(spill) {
+    overhangs(stacked, @crown, @cubes.size, spill.side)
+      and every level in @cubes.size + 1..stacked.size {
+        is_balanced(stacked, @crown, level, stacked.size)
+      }
+  }
+
+  // A cube that misses takes nothing with it, and falls on the side that it erred to.
+  claim if result.error.abs() >= 10 {
+    @cubes == old @cubes and result.spill?.side == if result.error < 0 { Side.left } else { :right }
   }
 
   error = place - top_of(@cubes)

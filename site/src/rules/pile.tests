@@ -54,3 +54,10 @@ test "a pile and its mirror image fare alike" (errors: List<Error>, crown: Crown
     expect mirrored.cubes == pile.cubes.map(cube => -cube)
   }
 }
+
+// The top three overhang the bottom cube, and all four overhang the rock.
+test "when two joints give way, the pile breaks at the higher" {
+  var pile = pile_of([3, 8, 13])
+  expect pile.land(18).spill == Spill { cubes: [8, 13, 18], side: :right }
+  expect pile.cubes == [3]
+}
