@@ -19,9 +19,13 @@ pub type World {
 }
   // Every cube that has come down is either on the pile or off it.
   claim @landed == @pile.cubes.size + @strays.size
+  // The pile stands on this rock's own top, and not on the air beside it.
+  claim @pile.crown == @rock.crown
 
 // `weather_seconds` is where the night begins in the rock's pattern of gusts.
 pub fn World.new(rock: Rock, weather_seconds: F64) -> World {
+  claim result.rock == rock and result.landed == 0 and result.falling is none
+
   World { rock, pile: Pile(rock.crown), weather_seconds }
 }
 
@@ -32,22 +36,49 @@ pub fn summit(rock: Rock, count: Int) -> F64 { rock.height + F64(count * cube_si
 
 pub fn World.drop(edit self, cube: Falling) {
   proved require @falling is none
+  claim identical(self, World { ..old self, falling: cube })
 
   @falling = cube
 }
 
 pub fn World.step(edit self) -> Landing? {
+  claim @rock == old @rock
+
   // Only a landing changes the pile, and none goes unreported.
   claim if result is none { identical(@pile, old @pile) and @landed == old @landed }
   claim if result is not none { @landed == old @landed + 1 and old @falling is not none }
   claim @pile.cubes.size <= old @pile.cubes.size + 1
 
-  // The error that's reported is where the cube really came down, whether or not it stayed there.
+  // A falling cube goes where its own speed and the breeze take it, until it reaches the top of the
+  // real pile. Its error is measured from there, to the nearest millimetre.
+  claim if old @falling is some(cube) {
+    spec x = cube.x + (cube.speed + @breeze()) * step_seconds
+    spec height = cube.height + cube.climb * step_seconds
+    if height > @rock.height + F64(20 * old @pile.cubes.size) {
+      result is none and @falling is some(next) and identical((next.x, next.height), (x, height))
+    } else {
+      @falling is none
+        and result is some(landing)
+        and landing.error == x.round().to_int_clamped() - (old @pile.cubes.last() else 0)
+    }
+  } else {
+    @falling is none
+  }
+
+  // The cube joins the pile where the error says, whether or not it stays there.
   claim if result is some(landing) {
     spec stacked = old @pile.cubes + [(old @pile.cubes.last() else 0) + landing.error]
     match landing.spill {
       some(spill) => @pile.cubes + spill.cubes == stacked
       none => @pile.cubes == stacked
+    }
+  }
+
+  // Each cube that comes off starts its tumble from its own place, toward the side that gave way.
+  claim if result?.spill is some(spill) {
+    @strays.size == old @strays.size + spill.cubes.size and every i, place in spill.cubes {
+      spec stray = @strays[old @strays.size + i]
+      identical(stray.x, F64(place)) and stray.side == spill.side
     }
   }
 

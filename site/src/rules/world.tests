@@ -46,3 +46,28 @@ test "fallen cubes come to rest on the ground, clear of the rock" (
     expect not is_blocked(stray.x, stray.height, rock, world.pile.cubes)
   }
 }
+
+// Each cube is let go on the rock itself, so the breeze moves it by under a fifth of a millimetre.
+test "each rock holds a cube as far as the edge that's drawn, and no further" {
+  (rock, edge) =
+    each((Rock.loaf, 10.0), (:bishop, 9.0), (:heap, 8.0), (:thumb, 7.0), (:hubris, 5.0))
+  expect rock.reach_at(rock.height) == edge
+  for (x, lost) in [(-edge, 1), (1.0 - edge, 0), (edge - 1.0, 0), (edge, 1)] {
+    var world = World(rock, 0.0)
+    expect world.drop_and_wait(Falling { x, height: rock.height }).cubes_lost() == lost
+  }
+}
+
+test "cubes tumble from where they stood, and come to rest on the side that gave way" {
+  sign = each(-1.0, 1.0)
+  var world = World(:loaf, 0.0)
+  for x in [0.0, 5.0, 10.0, 15.0] {
+    _ = world.drop_and_wait(Falling { x: sign * x, height: 200.0 })
+  }
+
+  expect world.strays.map(stray => (sign * stray.x, stray.height))
+    == [(5.0, 64.0), (10.0, 84.0), (15.0, 104.0)]
+
+  for _ in 0..1000 { _ = world.step() }
+  expect world.strays.all(stray => stray.is_resting and sign * stray.x > Rock.loaf.foot)
+}
