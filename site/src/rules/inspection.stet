@@ -18,6 +18,8 @@ pub fn inspect(night: Night) -> Report {
   claim result.standing == night.world.pile.cubes.size and result.height == 20 * result.standing
   claim result.standing + result.fallen == night.world.landed
   claim result.standing <= result.believed
+  claim result.lean == (night.world.pile.cubes.last() else 0)
+  claim result.believed == night.memory.cubes.size and result.looks == night.looks
 
   cubes = night.world.pile.cubes
   Report {

@@ -54,8 +54,14 @@ pub type Night {
   // It may be wrong about where its cubes are, but never about how many there are.
   claim @memory.cubes.size + @memory.fallen == @world.landed
   claim 0 <= @elapsed_ms <= night_ms
+  // For anatomical reasons.
+  claim if @wombat.is_raising { @gaze is :away }
+  // The inspector waits for dawn, and for the last cube to land.
+  claim if @morning_ms != 0 { @elapsed_ms == night_ms and @world.falling is none }
 
 pub fn Night.new(rock: Rock, weather_seconds: F64 = 0.0) -> Night {
+  claim result.world.rock == rock and result.world.landed == 0 and result.elapsed_ms == 0
+
   Night { world: World(rock, weather_seconds) }
 }
 
@@ -79,7 +85,9 @@ pub fn Night.look(edit self) {
   // It's allowed whenever the wombat's back is turned before dawn. It puts the memory right, and
   // costs half an hour, or whatever is left.
   claim if old @gaze is :away and old @elapsed_ms < night_ms {
-    @is_looking()
+    @gaze == :looking(old @memory)
+      and @ms_since_turn == 0
+      and @looks == old @looks + 1
       and @memory.cubes == @world.pile.cubes
       and @elapsed_ms == min(old @elapsed_ms + 30 * ms_per_minute, night_ms)
       and @elapsed_ms > old @elapsed_ms
@@ -101,6 +109,21 @@ pub fn Night.release(edit self) -> Bool {
   // A cube has to fall before it counts, and none can be dropped after dawn.
   claim identical(@world.pile, old @world.pile) and identical(@memory, old @memory)
   claim if old @is_dawn() { identical(@world, old @world) }
+
+  // A raised rump always gives a cube before dawn, from just where the rump is, and never while
+  // the wombat looks.
+  claim result == (old @wombat.is_ready() and old @world.falling is none and @elapsed_ms < night_ms)
+  claim if result {
+    @gaze is :away
+      and @world.falling is some(cube)
+      and identical((cube.x, cube.height), (old @wombat.rump_x(), old @wombat.rump_height()))
+  } else {
+    identical(@world, old @world)
+  }
+
+  // It's no way to get a look, to end one, or to move the clock.
+  claim @gaze == old @gaze and @ms_since_turn == old @ms_since_turn
+  claim @elapsed_ms == old @elapsed_ms and @looks == old @looks
 
   if @is_dawn() or not @wombat.is_ready() or @world.falling is not none {
     @wombat.lower()
@@ -125,7 +148,12 @@ pub fn Night.step(edit self, intent: Intent) -> Landing? {
 
   // A look can't be cut short, so the pink plate always has time to get back into register.
   claim if old @is_looking() and old @ms_since_turn + step_ms < stare_ms { @is_looking() }
-  claim old @elapsed_ms <= @elapsed_ms <= old @elapsed_ms + step_ms
+  claim @ms_since_turn == if @gaze == old @gaze { old @ms_since_turn + step_ms } else { 0 }
+
+  // No look is free, and the clock runs just while the wombat's back is turned.
+  claim @looks == old @looks and (@gaze == old @gaze or @gaze is :away)
+  claim @elapsed_ms
+    == if @gaze is :away { min(old @elapsed_ms + step_ms, night_ms) } else { old @elapsed_ms }
 
   landing = @world.step()
   @ms_since_landing += step_ms

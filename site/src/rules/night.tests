@@ -65,3 +65,40 @@ test "a cube falls the same way whether or not it's watched" (rock: Rock, shuffl
     expect seen.world == unseen.world
   }
 }
+
+type Move = hold(Intent, ticks: u8) | drop | let_go | look
+type Moves = List<Move> where it.size <= 40
+
+// A cube that began inside the pile would land at once, with no fall for the breeze to act on.
+test "however the night is played, each cube is let go above the real pile" (
+  rock: Rock,
+  moves: Moves,
+) {
+  var night = Night(rock)
+  drop_after(edit night, shuffle_ms: 1100)
+  for move in moves {
+    match move {
+      :hold(intent, ticks) => spend(edit night, step_ms * Int(ticks), intent)
+      :look => night.look()
+      :drop | :let_go => {
+        while move == :drop and not night.wombat.is_ready() and not night.is_dawn() {
+          _ = night.step(raising)
+        }
+
+        if night.release() and night.world.falling is some(cube) {
+          expect cube.height >= rock.height + F64(20 * night.world.pile.cubes.size + 18)
+        }
+      }
+    }
+  }
+}
+
+test "a look with under half an hour left ends the night, and a cube in the air still counts" {
+  var night = Night(:loaf)
+  spend(edit night, night_ms - 1000, raising)
+  expect night.release()
+  night.look()
+  expect night.elapsed_ms == 96_000 and not night.is_over()
+  spend(edit night, 5000, raising)
+  expect night.is_over() and night.is_looking() and night.memory.fallen == 1
+}
