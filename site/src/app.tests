@@ -111,6 +111,15 @@ test "each landing sounds once, on its own side, unless sound is off"
   expect tab.attribute("Sound", "aria-pressed") == "false"
 }
 
+test "a cube that takes another with it is heard and captioned as two thuds"
+    with Speaker = SilentSpeaker {} {
+  tab = open_game()
+  drop_cube(tab, shuffle: 1300ms)
+  drop_cube(tab, shuffle: 900ms)
+  expect tab.texts(css(".caption")) == ["Cube 2: Scrape, well to the right. Then two thuds."]
+  expect Speaker.play.calls.map(call => call.args.sound.thuds) == [0, 2]
+}
+
 test "the canvas keeps up with a change of screen" {
   tab = open_game()
   tab.resize(1000, 700, pixel_ratio: 2.0)

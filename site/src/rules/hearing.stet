@@ -58,6 +58,16 @@ pub table aftermath(cubes_lost: Int) -> Str {
   else => "Then a great many thuds."
 }
 
+pub proof fn aftermath_counts_the_thuds(landing: Landing) {
+  spec lost = if landing.spill is some(spill) { spill.cubes.size } else { 0 }
+  spec words = aftermath(landing.cubes_lost())
+  claim words.is_empty() == (lost == 0)
+    and words.ends_with(" a thud.") == (lost == 1)
+    and words.ends_with(" two thuds.") == (lost == 2)
+    and words.ends_with(" three thuds.") == (lost == 3)
+    and words.ends_with(" many thuds.") == (lost > 3)
+}
+
 const middle_pitch = 520
 
 // `pan` goes from -100 in the left ear to 100 in the right.
@@ -73,6 +83,12 @@ pub fn sound_of(landing: Landing) -> Sound {
   claim if landing.error != 0 {
     result.pan.abs() >= 50 and (result.last_pitch - result.first_pitch).abs() >= 60
   }
+
+  // Nor is any sound too short, too low or too high.
+  claim result.ms >= 80 and 150 <= result.first_pitch <= 2000 and 150 <= result.last_pitch <= 2000
+
+  // Each thud is a cube that has left the pile.
+  claim result.thuds == if landing.spill is some(spill) { spill.cubes.size } else { 0 }
 
   noise = noise_of(landing.error.abs())
   direction = landing.error.clamp(-1, 1)

@@ -25,3 +25,11 @@ test "a sound follows the error, even if the pile falls the other way" {
     == Sound { pan: -85, first_pitch: 520, last_pitch: 430, ms: 130, thuds: 3 }
   expect aftermath(landing.cubes_lost()) == "Then three thuds."
 }
+
+test aftermath {
+  0 => ""
+  1 => "Then a thud."
+  2 => "Then two thuds."
+  3 => "Then three thuds."
+  4 => "Then a great many thuds."
+}
