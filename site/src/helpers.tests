@@ -45,7 +45,8 @@ pub fn is_free_of_blue(tab: BrowserTab, x: F64, height: F64, span: F64 = 335.0) 
   pixels_at(tab, x, height, span).all(color => color.r > 235)
 }
 
-fn pixels_at(tab: BrowserTab, x: F64, height: F64, span: F64) -> List<TestColor> {
+// A row of nine pixels, which is about four millimetres.
+pub fn pixels_at(tab: BrowserTab, x: F64, height: F64, span: F64 = 335.0) -> List<TestColor> {
   sheet = tab.bounding_box(css("canvas"))
   scale = min(sheet.width / span, sheet.height / 270.0)
   across = (x + 250.0) * scale + 0.4 * (sheet.width - span * scale)
