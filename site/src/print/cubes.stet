@@ -1,6 +1,6 @@
 // Where each plate has its cubes. The blue plate is set from the world, and the pink from memory.
-import ../rules/motion { ease, mix }
-import ../rules/night { Night, clearance }
+import ../rules/motion { ease, mix, step_ms }
+import ../rules/night { Night, clearance, stare_ms }
 import ../rules/pile { half_cube, top_of }
 import ../rules/rock { Rock }
 import ../rules/world { World, summit }
@@ -10,6 +10,9 @@ import ./impression { correction }
 pub data Cube { x: F64, height: F64, angle: F64 = 0.0, strength: F64 = 1.0 }
 
 pub fn blue_cubes(world: World) -> List<Cube> {
+  claim result.size == world.landed + (if world.falling is none { 0 } else { 1 })
+  claim begins_with_pile(result, world.rock, world.pile.cubes)
+
   var cubes = stacked(world.rock, world.pile.cubes) + fallen(world).reversed()
   if world.falling is some(cube) {
     cubes.push(Cube { x: cube.x, height: cube.height + F64(half_cube) })
@@ -21,6 +24,15 @@ pub fn blue_cubes(world: World) -> List<Cube> {
 // Both plates list the pile, and then the fallen cubes from the latest back. So during a look, each
 // pink cube can travel to the blue one that has the same position in the list.
 pub fn pink_cubes(night: Night) -> List<Cube> {
+  claim if night.gaze is :away {
+    begins_with_pile(result, night.world.rock, night.memory.cubes)
+  }
+
+  // By the last step of even the shortest look, the two plates have the very same cubes.
+  claim if night.gaze is :looking(_) and night.ms_since_turn >= stare_ms - step_ms {
+    identical(result, blue_cubes(night.world))
+  }
+
   belief = night.last_belief()
   var cubes =
     stacked(night.world.rock, belief.cubes) + fallen(night.world)[..belief.fallen].reversed()
@@ -33,6 +45,12 @@ pub fn pink_cubes(night: Night) -> List<Cube> {
   List.filled_by(real.size, i => {
     between(cubes.get(i) else Cube { ..real[i], strength: 0.0 }, real[i], correction(night))
   })
+}
+
+spec fn begins_with_pile(cubes: [Cube], rock: Rock, places: [Int]) -> Bool {
+  cubes.size >= places.size and every level, place in places {
+    identical(cubes[level], Cube { x: F64(place), height: rock.height + F64(20 * level) + 10.0 })
+  }
 }
 
 fn stacked(rock: Rock, places: [Int]) -> List<Cube> {

@@ -43,6 +43,12 @@ test "with its back turned, a hit and a miss leave the same picture" {
   expect camera_for(hit) == camera_for(miss)
 }
 
+test "the blue pile has gone before there's time to drop a cube on it" {
+  var night = Night(each(Rock.all))
+  drop_after(edit night)
+  expect impression.blue_strength(night) == 0.0
+}
+
 test "a fallen cube that has been seen is remembered where it lies" {
   var night = Night(:loaf)
   drop_after(edit night)

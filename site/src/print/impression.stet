@@ -31,6 +31,11 @@ pub fn drift(night: Night) -> F64 {
 // How much ink the real cubes have. They're gone before there's time to drop another, and come
 // back in the morning.
 pub fn blue_strength(night: Night) -> F64 {
+  claim if night.gaze is :looking(_) and night.ms_since_turn >= turn_ms { result == 1.0 }
+  claim if night.gaze is :away and night.ms_since_turn >= 900 and not night.is_dawn() {
+    result == 0.0
+  }
+
   if night.is_looking() { return facing(night) }
   max(1.0 - ease(F64(night.ms_since_turn), to: fade_ms), ease(F64(night.morning_ms), to: fade_ms))
 }
