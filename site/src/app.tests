@@ -162,6 +162,15 @@ test "the outline shows the stance, and the held cube shows where it will fall" 
   expect tab.texts(css(".caption")) == ["Cube 1: Clack, dead centre."]
 }
 
+// Shuffling forward stops at a stance of -48.
+test "after a miss, the outline still rises with the pink pile" {
+  tab = open_game()
+  drop_cube(tab)
+  hold(tab, "left", 1s)
+  expect [-63.5, -51.5, -44.5, -32.5].map(x => is_free_of_blue(tab, x, 91.4))
+    == [false, true, true, false]
+}
+
 test "pressing things at random breaks nothing" {
   set_time_limit(120s)
   open_game().run_random_steps(40)

@@ -43,6 +43,19 @@ test "with its back turned, a hit and a miss leave the same picture" {
   expect camera_for(hit) == camera_for(miss)
 }
 
+test "a pink cube falls toward the pink pile, wherever the real one is" {
+  var night = Night(:loaf)
+  drop_after(edit night, shuffle_ms: 1100)
+  spend(edit night, 1000)
+  expect night.world.pile.cubes is [place] and place.abs() >= 2
+
+  drop_after(edit night)
+  spend(edit night, 200)
+  cube = pink_cubes(night)[1]
+  expect night.world.falling is not none
+  expect cube.x.abs() < 0.5 and (cube.height - 64.0).abs() < 0.5
+}
+
 test "the blue pile has gone before there's time to drop a cube on it" {
   var night = Night(each(Rock.all))
   drop_after(edit night)

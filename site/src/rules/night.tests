@@ -87,6 +87,9 @@ test "however the night is played, each cube is let go above the real pile" (
 
         if night.release() and night.world.falling is some(cube) {
           expect cube.height >= rock.height + F64(20 * night.world.pile.cubes.size + 18)
+
+          // The rump goes by memory, or its height would give a collapse away.
+          expect cube.height == rock.height + F64(20 * night.memory.cubes.size + 18)
         }
       }
     }
