@@ -45,10 +45,10 @@ pub fn is_free_of_blue(tab: BrowserTab, x: F64, height: F64, span: F64 = 335.0) 
   pixels_at(tab, x, height, span).all(color => color.r > 235)
 }
 
-// A row of nine pixels, which is about four millimetres.
-pub fn pixels_at(tab: BrowserTab, x: F64, height: F64, span: F64 = 335.0) -> List<TestColor> {
+// A row of nine pixels, which is about four millimetres. `ceiling` is how high the camera sees.
+pub fn pixels_at(tab: BrowserTab, x: F64, height: F64, span: F64 = 335.0, ceiling: F64 = 230.0) -> List<TestColor> {
   sheet = tab.bounding_box(css("canvas"))
-  scale = min(sheet.width / span, sheet.height / 270.0)
+  scale = min(sheet.width / span, sheet.height / (ceiling + 40.0))
   across = (x + 250.0) * scale + 0.4 * (sheet.width - span * scale)
   down = sheet.height - (height + 40.0) * scale
   List.filled_by(9, i => tab.color_at(css("canvas"), across + F64(i - 4), down))

@@ -1,5 +1,6 @@
 import test_tabs { BrowserTab, TestColor, css, wait }
 import ../helpers { hold, open_game, pixels_at }
+import ../rules/rock { Rock }
 
 with test_tabs
 
@@ -44,6 +45,9 @@ test "each look brings the wombat and the bush back into register" {
   expect Edge.grass.pixels(tab).any(is_overprinted)
     and not Edge.grass.pixels(tab).any(is_pink_alone)
 
+  // Both sides of the nose have both inks.
+  expect [-104.5, -94.5].all(x => pixels_at(tab, x, 40.0).count(is_overprinted) >= 7)
+
   for _ in 0..2 {
     turn_away_for(tab, 12s)
     tab.press("l")
@@ -70,4 +74,21 @@ test "the pink moon stays where it was last seen, until a look puts it on the bl
 
   turn_away_for(tab, 3s)
   expect has_pink_moon(tab, -154.0, 191.0) and not has_one_rim(tab, -154.0, 191.0)
+}
+
+test "each rock's top is printed where it holds the cubes" {
+  set_time_limit(120s)
+  tab = open_game()
+  tab.set_frame_rate(4)
+  for rock in Rock.all {
+    tab.click(rock.title)
+    wait(2s)
+    edge = F64(rock.crown)
+    inked = [-edge - 7.0, 2.5 - edge, edge - 2.5, edge + 7.0].map(x => {
+      row = pixels_at(tab, x, rock.height, ceiling: max(rock.height + 125.0, 230.0))
+      row.count(is_overprinted) >= 7
+    })
+
+    expect inked == [false, true, true, false]
+  }
 }
