@@ -46,7 +46,13 @@ pub fn is_free_of_blue(tab: BrowserTab, x: F64, height: F64, span: F64 = 335.0) 
 }
 
 // A row of nine pixels, which is about four millimetres. `ceiling` is how high the camera sees.
-pub fn pixels_at(tab: BrowserTab, x: F64, height: F64, span: F64 = 335.0, ceiling: F64 = 230.0) -> List<TestColor> {
+pub fn pixels_at(
+  tab: BrowserTab,
+  x: F64,
+  height: F64,
+  span: F64 = 335.0,
+  ceiling: F64 = 230.0,
+) -> List<TestColor> {
   sheet = tab.bounding_box(css("canvas"))
   scale = min(sheet.width / span, sheet.height / (ceiling + 40.0))
   across = (x + 250.0) * scale + 0.4 * (sheet.width - span * scale)
