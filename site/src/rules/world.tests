@@ -71,3 +71,11 @@ test "cubes tumble from where they stood, and come to rest on the side that gave
   for _ in 0..1000 { _ = world.step() }
   expect world.strays.all(stray => stray.is_resting and sign * stray.x > Rock.loaf.foot)
 }
+
+// It has fallen 288 mm, at 720 mm a second by now, and has 112 mm to go.
+test "a cube that misses everything doesn't stop in mid-air beside the rock" {
+  var world = World(:hubris, 0.0)
+  _ = world.drop_and_wait(Falling { x: -80.0, height: 400.0 })
+  for _ in 0..20 { _ = world.step() }
+  expect 40.0 < world.strays[0].height < 50.0
+}
