@@ -79,3 +79,42 @@ test "a cube that misses everything doesn't stop in mid-air beside the rock" {
   for _ in 0..20 { _ = world.step() }
   expect 40.0 < world.strays[0].height < 50.0
 }
+
+type Places = List<Place> where it.size <= 12
+
+// A landing rounds the cube's place to a whole millimetre, which moves it by half of one at most.
+test "a cube falls freely until it touches the pile, the rock or the ground" (
+  rock: Rock,
+  places: Places,
+  start: i8,
+  speed: Place,
+  drop: u8,
+) {
+  var world = World(rock, 0.0)
+  for place in places {
+    height = summit(rock, world.pile.cubes.size)
+    _ = world.drop_and_wait(Falling { x: F64(place) / 3.0, height })
+  }
+
+  standing = copy world.pile.cubes
+  var x = F64(start), height = summit(rock, standing.size + 1) + F64(drop), climb = 0.0
+  if world.falling is not none { panic("the last cube is still falling") }
+  world.drop(Falling { x, height, speed: F64(speed) })
+  loop {
+    _ = world.step()
+    x += (F64(speed) + world.breeze()) * 0.005
+    height += climb * 0.005
+    climb -= 900.0 * 0.005
+    is_touching = [-1.0, 1.0].any(margin => is_blocked(x + margin, height + 9.0, rock, standing))
+    if is_touching or height < 1.0 { break }
+
+    (real_x, underside, angle) = if world.falling is some(cube) {
+      (cube.x, cube.height, 0.0)
+    } else {
+      stray = world.strays.last() else panic("a cube came to rest on nothing")
+      (stray.x, stray.height - 10.0, stray.angle)
+    }
+
+    expect (real_x - x).abs() < 0.501 and (underside - height).abs() < 0.001 and angle == 0.0
+  }
+}
