@@ -52,6 +52,11 @@ pub fn Pile.new(crown: Crown) -> Pile { Pile { crown, cubes: [] } }
 // The place where the next cube would sit perfectly.
 pub fn top_of(cubes: [Int]) -> Int { cubes.last() else 0 }
 
+// Whether a cube with this error goes past the top without touching it.
+pub fn Pile.is_cleared_by(self, error: Int) -> Bool {
+  error.abs() >= if @cubes.is_empty() { @crown + half_cube } else { cube_size }
+}
+
 // The side that the cubes from `level` upward tip over, or none if they stay put.
 fn tipping_side(cubes: [Int], crown: Crown, level: Int) -> Side? {
   require 0 <= level < cubes.size

@@ -1,4 +1,4 @@
-// A cube that has come off the pile, and tumbles down its side to the ground.
+// A cube that has missed the pile or come off it, and tumbles down its side to the ground.
 import math { pi }
 import ./motion { gravity, step_seconds }
 import ./pile { Side, cube_size, half_cube }
@@ -18,16 +18,24 @@ pub data Stray {
   glancing_speed: F64,
   climb: F64 = 0.0,
   angle: F64 = 0.0,
+  // A cube that missed is still carried by the breeze, and doesn't spin, until it hits something.
+  is_untouched: Bool = false,
   is_resting: Bool = false,
 }
 
-pub fn Stray.step(edit self, rock: Rock, standing: [Int]) {
+pub fn Stray.step(edit self, rock: Rock, standing: [Int], breeze: F64) {
   if @is_resting { return }
   @x += @side.sign * @speed * step_seconds
-  @angle += @side.sign * @speed / radius * step_seconds
-  @climb -= gravity * step_seconds
+  if @is_untouched {
+    @x += breeze * step_seconds
+  } else {
+    @angle += @side.sign * @speed / radius * step_seconds
+  }
+
   next_height = @height + @climb * step_seconds
+  @climb -= gravity * step_seconds
   if is_blocked(@x, next_height, rock, standing) {
+    @is_untouched = false
     @climb *= 0.8
     @speed = max(@speed, @glancing_speed)
   } else if next_height > radius {
@@ -38,6 +46,7 @@ pub fn Stray.step(edit self, rock: Rock, standing: [Int]) {
 }
 
 fn Stray.hit_ground(edit self) {
+  @is_untouched = false
   @height = radius
   @is_resting = -@climb < slowest_bounce
   @climb *= -bounce

@@ -1,6 +1,6 @@
 // Things as they are. Nothing here knows which way the wombat faces, or what it believes.
 import ./motion { gravity, step_seconds }
-import ./pile { Landing, Pile, Spill, cube_size, half_cube }
+import ./pile { Landing, Pile, Side, Spill, cube_size, half_cube }
 import ./rock { Rock }
 import ./stray { Stray }
 
@@ -83,10 +83,11 @@ pub fn World.step(edit self) -> Landing? {
   }
 
   @weather_seconds += step_seconds
-  @air_travel += @breeze() * step_seconds
-  for edit stray in @strays { stray.step(@rock, @pile.cubes) }
+  breeze = @breeze()
+  @air_travel += breeze * step_seconds
+  for edit stray in @strays { stray.step(@rock, @pile.cubes, breeze) }
 
-  cube = blown(try @falling, @breeze())
+  cube = blown(try @falling, breeze)
   if cube.height > summit(@rock, @pile.cubes.size) {
     @falling = cube
     return none
@@ -96,7 +97,11 @@ pub fn World.step(edit self) -> Landing? {
   @landed += 1
   landing = @pile.land(cube.x.round().to_int_clamped())
   if landing.spill is some(spill) {
-    @strays.append(strays_from(spill, @rock, @pile.cubes.size, @weather_seconds))
+    if @pile.is_cleared_by(landing.error) {
+      @strays.push(passing(cube, spill.cubes[0], spill.side, @weather_seconds))
+    } else {
+      @strays.append(strays_from(spill, @rock, @pile.cubes.size, @weather_seconds))
+    }
   }
 
   landing
@@ -111,8 +116,20 @@ fn blown(cube: Falling, breeze: F64) -> Falling {
   }
 }
 
-// The column swings out from where it broke, so its higher cubes leave faster. No two bounce
-// quite alike.
+// A cube that clears the top carries on as it was going.
+fn passing(cube: Falling, place: Int, side: Side, seconds: F64) -> Stray {
+  Stray {
+    x: F64(place),
+    height: cube.height + F64(half_cube),
+    side,
+    speed: side.sign * cube.speed,
+    glancing_speed: glancing_speed_of(0, seconds),
+    climb: cube.climb,
+    is_untouched: true,
+  }
+}
+
+// The column swings out from where it broke, so its higher cubes leave faster.
 fn strays_from(spill: Spill, rock: Rock, level: Int, seconds: F64) -> List<Stray> {
   claim result.size == spill.cubes.size
 
@@ -121,6 +138,11 @@ fn strays_from(spill: Spill, rock: Rock, level: Int, seconds: F64) -> List<Stray
     height: summit(rock, level + i) + F64(half_cube),
     side: spill.side,
     speed: 34.0 * F64(i + 1).sqrt(),
-    glancing_speed: 85.0 + 35.0 * (9.0 * seconds + 2.4 * F64(i)).sin(),
+    glancing_speed: glancing_speed_of(i, seconds),
   })
+}
+
+// No two cubes bounce quite alike. `level` counts up from the lowest of those that fell together.
+fn glancing_speed_of(level: Int, seconds: F64) -> F64 {
+  85.0 + 35.0 * (9.0 * seconds + 2.4 * F64(level)).sin()
 }
