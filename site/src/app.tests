@@ -67,6 +67,18 @@ test "a cube that's watched as it lands gets its caption too" {
   expect tab.texts(css(".believed")) == ["Believed: 0 cubes"]
 }
 
+test "a cube that's in the air as the wombat turns still lands perfectly in pink" {
+  (shuffle, thought) =
+    each((0s, "“Ah. I had counted 1, and I see 0.”"), (1s, "“Exactly as I thought.”"))
+  tab = open_game()
+  hold(tab, "right", shuffle)
+  hold(tab, "space", 1200ms)
+  tab.press("l")
+  wait(1s)
+  expect tab.texts(css(".thought")) == [thought]
+  expect cube_at(tab, 0.0, 44.0) == if shuffle == 0s { :pink } else { :both }
+}
+
 test "a look costs half an hour, however often it's asked for and however long it lasts" {
   tab = open_game()
   tab.press("l")
