@@ -28,6 +28,25 @@ test "a look shows the illusion, and ends with the inks in register" (
   expect impression.drift(night) < 0.000_001
 }
 
+test "for a look's first second, the pink cubes do just what they'd have done unseen" (
+  rock: Rock,
+  shuffles: Shuffles,
+  wait: u8,
+) {
+  var unseen = Night(rock)
+  drop_after(edit unseen, shuffle_ms: 1200)
+  for shuffle in shuffles { drop_after(edit unseen, shuffle_ms: 300 + Int(shuffle)) }
+  spend(edit unseen, 3 * Int(wait))
+
+  var seen = copy unseen
+  seen.look()
+  for _ in 0..20 {
+    expect pink_cubes(seen) == pink_cubes(unseen)
+    spend(edit seen, 50)
+    spend(edit unseen, 50)
+  }
+}
+
 test "with its back turned, a hit and a miss leave the same picture" {
   var hit = Night(:loaf), miss = Night(:loaf)
   drop_after(edit hit, shuffle_ms: 1100)

@@ -53,6 +53,11 @@ pub type Night {
   claim @world.pile.cubes.size <= @memory.cubes.size
   // It may be wrong about where its cubes are, but never about how many there are.
   claim @memory.cubes.size + @memory.fallen == @world.landed
+  // The same goes for the illusion, even if a cube lands during the look.
+  claim if @gaze is :looking(illusion) {
+    @world.pile.cubes.size <= illusion.cubes.size
+      and illusion.cubes.size + illusion.fallen == @world.landed
+  }
   claim 0 <= @elapsed_ms <= night_ms
   // For anatomical reasons.
   claim if @wombat.is_raising { @gaze is :away }
