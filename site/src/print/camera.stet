@@ -18,8 +18,7 @@ pub data Frame { left: F64, top: F64, width: F64, height: F64, scale: F64 }
 
 // It goes by the remembered pile, since following the real one would give a collapse away.
 pub fn camera_for(night: Night) -> Camera {
-  count = max(night.last_belief().cubes.size, night.memory.cubes.size)
-  top = summit(night.world.rock, count)
+  top = summit(night.world.rock, night.last_belief().cubes.size)
   if night.is_dawn() {
     return Camera { left: -250.0, right: 222.0, ceiling: max(top + 45.0, 230.0) }
   }

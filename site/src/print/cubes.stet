@@ -36,15 +36,11 @@ pub fn pink_cubes(night: Night) -> List<Cube> {
   belief = night.last_belief()
   var cubes =
     stacked(night.world.rock, belief.cubes) + fallen(night.world)[..belief.fallen].reversed()
-  if not night.is_looking() {
-    if imagined_fall(night) is some(cube) { cubes.push(cube) }
-    return cubes
-  }
+  if imagined_fall(night) is some(cube) { cubes.push(cube) }
+  if not night.is_looking() { return cubes }
 
   real = blue_cubes(night.world)
-  List.filled_by(real.size, i => {
-    between(cubes.get(i) else Cube { ..real[i], strength: 0.0 }, real[i], correction(night))
-  })
+  List.filled_by(real.size, i => between(cubes[i], real[i], correction(night)))
 }
 
 spec fn begins_with_pile(cubes: [Cube], rock: Rock, places: [Int]) -> Bool {
@@ -71,9 +67,10 @@ fn fallen(world: World) -> List<Cube> {
 // In the wombat's mind, a falling cube swerves as much as it must to land perfectly.
 fn imagined_fall(night: Night) -> Cube? {
   falling = try night.world.falling
-  top = summit(night.world.rock, night.memory.cubes.size)
+  believed = night.last_belief().cubes
+  top = summit(night.world.rock, believed.size)
   Cube {
-    x: mix(F64(top_of(night.memory.cubes)), falling.x, ease(falling.height - top, to: clearance)),
+    x: mix(F64(top_of(believed)), falling.x, ease(falling.height - top, to: clearance)),
     height: max(falling.height, top) + F64(half_cube),
   }
 }
@@ -84,6 +81,5 @@ fn between(from: Cube, to: Cube, share: F64) -> Cube {
     x: mix(from.x, to.x, share),
     height: mix(from.height, to.height, share * share),
     angle: mix(from.angle, to.angle, share),
-    strength: mix(from.strength, to.strength, share),
   }
 }

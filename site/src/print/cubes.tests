@@ -13,12 +13,12 @@ test "a look shows the illusion, and ends with the inks in register" (
   drop_after(edit night, shuffle_ms: 1200)
   for shuffle in shuffles { drop_after(edit night, shuffle_ms: 300 + Int(shuffle)) }
   spend(edit night, 3 * Int(wait))
-  believed = night.memory.cubes.map(place => F64(place))
 
   night.look()
   spend(edit night, 1000)
   expect impression.blue_strength(night) == 1.0 and impression.drift(night) > 0.0
-  expect pink_cubes(night).filter(cube => cube.strength > 0.0).map(cube => cube.x) == believed
+  expect pink_cubes(night).filter(cube => cube.strength > 0.0).map(cube => cube.x)
+    == List.filled(shuffles.size + 1, 0.0)
 
   // The player is already trying to turn away again.
   spend(edit night, stare_ms - 1005, Intent { shuffle: :right })

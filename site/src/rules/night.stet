@@ -21,11 +21,16 @@ pub const clearance = 18.0
 // night when it last saw anything.
 pub data Memory { cubes: List<Int> = [], fallen: Size = 0, as_of_ms: Int = 0 }
 
+fn Memory.with_perfect_cube(take self) -> Memory {
+  @cubes.push(top_of(@cubes))
+  self
+}
+
 fn sight_of(world: World, as_of_ms: Int) -> Memory {
   Memory { cubes: world.pile.cubes, fallen: world.strays.size, as_of_ms }
 }
 
-// While it looks, `illusion` is what it believed until it turned.
+// While it looks, `illusion` is what it would believe if it hadn't turned.
 pub type Gaze = away | looking(illusion: Memory)
 
 // What the player is holding down.
@@ -78,7 +83,7 @@ pub fn Night.can_look(self) -> Bool { not @is_looking() and not @is_dawn() }
 // A cube that's in the air at dawn still gets to land.
 pub fn Night.is_over(self) -> Bool { @is_dawn() and @world.falling is none }
 
-// What the wombat believes with its back turned, or believed until the present look.
+// What the wombat believes with its back turned, or would believe but for the present look.
 pub fn Night.last_belief(self) -> read Memory {
   if @gaze is :looking(illusion) { illusion } else { @memory }
 }
@@ -149,14 +154,21 @@ pub fn Night.step(edit self, intent: Intent) -> Landing? {
     @memory.cubes == if result is none { believed } else { believed + [believed.last() else 0] }
   }
 
+  // A cube that lands during a look joins the illusion just as perfectly.
+  claim if old @gaze is :looking(before) and @gaze is :looking(illusion) {
+    illusion.cubes
+      == if result is none { before.cubes } else { before.cubes + [before.cubes.last() else 0] }
+  }
+
   claim @last_landing == if result is none { old @last_landing } else { result }
 
   // A look can't be cut short, so the pink plate always has time to get back into register.
   claim if old @is_looking() and old @ms_since_turn + step_ms < stare_ms { @is_looking() }
-  claim @ms_since_turn == if @gaze == old @gaze { old @ms_since_turn + step_ms } else { 0 }
+  claim @ms_since_turn
+    == if @is_looking() == old @is_looking() { old @ms_since_turn + step_ms } else { 0 }
 
   // No look is free, and the clock runs just while the wombat's back is turned.
-  claim @looks == old @looks and (@gaze == old @gaze or @gaze is :away)
+  claim @looks == old @looks and (old @is_looking() or @gaze is :away)
   claim @elapsed_ms
     == if @gaze is :away { min(old @elapsed_ms + step_ms, night_ms) } else { old @elapsed_ms }
 
@@ -166,8 +178,11 @@ pub fn Night.step(edit self, intent: Intent) -> Landing? {
     @last_landing = landing
     @ms_since_landing = 0
     match @gaze {
-      :away => @memory.cubes.push(top_of(@memory.cubes))
-      :looking(_) => @memory = sight_of(@world, @elapsed_ms)
+      :away => @memory = @memory.with_perfect_cube()
+      :looking(illusion) => {
+        @gaze = :looking(illusion.with_perfect_cube())
+        @memory = sight_of(@world, @elapsed_ms)
+      }
     }
   }
 
