@@ -21,6 +21,12 @@ pub fn drop_cube(tab: BrowserTab, shuffle: Duration = 0s) {
   wait(1s)
 }
 
+pub fn wait_for_dawn(tab: BrowserTab) {
+  tab.set_frame_rate(4)
+  expect becomes_true(97s, () => tab.texts(css(".clock b")) == ["5:00 am"])
+  tab.set_frame_rate(10)
+}
+
 pub fn wait_for_verdict(tab: BrowserTab) {
   tab.set_frame_rate(4)
   expect becomes_true(101s, () => tab.is_visible("Another night"))

@@ -1,5 +1,5 @@
-import test_tabs { css }
-import ./helpers { drop_cube, open_game, wait_for_verdict }
+import test_tabs { css, wait }
+import ./helpers { drop_cube, open_game, wait_for_dawn, wait_for_verdict }
 
 with test_tabs
 
@@ -28,6 +28,17 @@ test "the real height is recorded for its own rock, and outlasts a reload" {
   tab.click("Next rock")
   expect tab.name_of(css("canvas")) == "The wombat faces The Bishop, and sees 0 cubes."
   tab.reload()
+  expect tab.texts(css(".rocks button"))[..2] == ["The Loaf best 20 mm", "The Bishop"]
+}
+
+test "moving on once the tape has been read, but before the verdict, keeps the record" {
+  set_time_limit(120s)
+  tab = open_game()
+  drop_cube(tab, shuffle: 1s)
+  wait_for_dawn(tab)
+  wait(3200ms)
+  expect tab.count(css(".report")) == 0
+  tab.click("The Bishop")
   expect tab.texts(css(".rocks button"))[..2] == ["The Loaf best 20 mm", "The Bishop"]
 }
 
