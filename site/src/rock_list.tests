@@ -1,5 +1,5 @@
 import test_tabs { css, wait }
-import ./helpers { drop_cube, open_game, wait_for_dawn, wait_for_verdict }
+import ./helpers { drop_cube, hold, open_game, wait_for_dawn, wait_for_verdict }
 
 with test_tabs
 
@@ -40,6 +40,29 @@ test "moving on once the tape has been read, but before the verdict, keeps the r
   expect tab.count(css(".report")) == 0
   tab.click("The Bishop")
   expect tab.texts(css(".rocks button"))[..2] == ["The Loaf best 20 mm", "The Bishop"]
+}
+
+// What's in storage outlasts every way of leaving. The cube is let go 100 ms before dawn.
+test "the height is saved at every moment from the night's last landing on, and not before" {
+  set_time_limit(120s)
+  tab = open_game()
+  hold(tab, "right", 1s)
+  tab.set_frame_rate(5)
+  wait(93s)
+  tab.set_frame_rate(10)
+  wait(700ms)
+  hold(tab, "space", 1200ms)
+  wait(100ms)
+  expect tab.texts(css(".clock b, .caption")) == ["5:00 am", "Not a sound in the bush."]
+
+  while not tab.is_visible("Another night") {
+    has_landed = tab.texts(css(".believed b")) == ["1 cube"]
+    expect (tab.stored(:local, "records") else "")
+      == if has_landed { `{"heights":{"loaf":20}}` } else { "" }
+    wait(100ms)
+  }
+
+  expect tab.texts(css(".report dd"))[0] == "20 mm"
 }
 
 test "a worse night leaves the record standing" {
