@@ -18,8 +18,9 @@ var unspent_ms = 0.0
 // This is none until the inspector has spoken.
 pub live report: Report? = if @night.morning_ms >= verdict_ms { inspect(@night) } else { none }
 
+// This doesn't wait for the inspector, since the player may not.
 task keep_record {
-  run while @report is not none
+  run while @night.is_over()
 
   records.enter(@night.world.rock, inspect(@night).height)
 }
