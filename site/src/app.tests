@@ -123,6 +123,16 @@ test "each landing sounds once, on its own side, unless sound is off"
   expect tab.attribute("Sound", "aria-pressed") == "false"
 }
 
+test "turning sound on while the first cube falls wakes the speaker"
+    with Speaker = SilentSpeaker {} {
+  tab = open_game()
+  tab.click("Sound")
+  hold(tab, "space", 1200ms)
+  tab.click("Sound")
+  wait(1s)
+  expect Speaker.play.calls.size == 1 and Speaker.wake.calls.size > 0
+}
+
 test "a cube that takes another with it is heard and captioned as two thuds"
     with Speaker = SilentSpeaker {} {
   tab = open_game()
