@@ -9,6 +9,9 @@ import ./stage { Stage }
 
 with Speaker = WebAudio {}
 
+// A speaker that hasn't been woken plays nothing.
+claim before WebAudio.play(_, _) { WebAudio.wake called }
+
 view Page() {
   <main on.keydown={controls.key_down(event)} on.keyup={controls.key_up(event)}>
     <header>
