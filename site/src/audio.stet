@@ -13,14 +13,20 @@ pub fn wake() {
 }
 
 pub fn announce(landing: Landing) {
+  wake()
   if @has_sound.value { Speaker.play(sound_of(landing)) }
+}
+
+fn switch_sound() {
+  @has_sound.set(not @has_sound.value)
+  wake()
 }
 
 pub view SoundSwitch() {
   <button
     class="small"
     aria-pressed={@has_sound.value}
-    on.click={@has_sound.set(not @has_sound.value)}
+    on.click={switch_sound()}
   >
     <Icon name={if @has_sound.value { icons.volume_2 } else { icons.volume_x }}/>
     "Sound"
