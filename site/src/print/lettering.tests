@@ -14,6 +14,23 @@ test "the noise's sign points the way that the cube erred, and only that way" {
   expect not is_bare_paper(tab, direction * (52.0 - 35.5), 36.5)
 }
 
+// Only a sign leaves twelve pixels of bare paper, one above another, this high in the sky.
+test "on a phone, a sign that points right doesn't run off the picture" {
+  tab = open_game()
+  tab.resize(360, 640)
+  drop_cube(tab, shuffle: 3s)
+  drop_cube(tab, shuffle: 3s)
+  drop_cube(tab, shuffle: 3s)
+  expect tab.texts(css(".caption")) == ["Cube 3: Whiff, wide to the right. Then a thud."]
+
+  sheet = tab.bounding_box(css("canvas"))
+  edge = List.filled_by(40, i => {
+    tab.color_at(css("canvas"), sheet.width - 2.0, sheet.height - 100.0 - F64(i))
+  })
+
+  for from in 0..28 { expect edge[from..from + 12].any(color => color.r <= 235) }
+}
+
 test "a dead centre's sign is over the pile, and points neither way" {
   tab = open_game()
   drop_cube(tab, shuffle: 1s)
