@@ -7,15 +7,12 @@ import ../rules/pile { top_of }
 import ../rules/world { summit }
 import ./press { Press }
 
-// The latest landing's noise, on a sign that points the way it erred. It's printed beside the top
-// of the pink pile, since the real one's height is a secret.
+// The latest landing's noise, on a sign that points the way it erred.
 pub fn draw_noise(press: Press, night: Night) {
   landing = night.last_landing else return
   age = F64(night.ms_since_landing)
   direction = side_of(landing.error)?.sign else 0.0
-  believed = night.last_belief().cubes
-  x = F64(top_of(believed)) + direction * (45.0 + 7.0 * ease(age, to: 200.0))
-  height = summit(night.world.rock, believed.size) + (if direction == 0.0 { 56.0 } else { -14.0 })
+  (x, height) = noise_place(night, direction)
   press.faded(1.0 - ease(age, from: 1000.0, to: 1300.0), () => {
     press.at(x, -height, () => {
       press.pen.scale(1.2, 1.2)
@@ -23,6 +20,14 @@ pub fn draw_noise(press: Press, night: Night) {
       draw_sign(press, noise_of(landing.error.abs()).word, direction)
     })
   })
+}
+
+// The sign's middle is near the top of the pink pile, since the real one's height is a secret.
+pub fn noise_place(night: Night, direction: F64) -> (F64, F64) {
+  believed = night.last_belief().cubes
+  aside = direction * (45.0 + 7.0 * ease(F64(night.ms_since_landing), to: 200.0))
+  above = if direction == 0.0 { 56.0 } else { -14.0 }
+  (F64(top_of(believed)) + aside, summit(night.world.rock, believed.size) + above)
 }
 
 // It points left if `direction` is -1, right if it's 1, and neither way if it's 0.

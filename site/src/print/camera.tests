@@ -1,0 +1,40 @@
+import ../rules/helpers { drop_after, spend }
+import ../rules/night { Intent }
+import ./lettering { noise_place }
+import ../rules/rock
+
+data Turn { shuffle: u8, then_looks: Bool }
+
+// Any more might not fit in a night.
+type Turns = List<Turn> where it.size <= 8
+
+// With its point, its tilt and its margin, a sign reaches 45 mm sideways and 18 mm up or down.
+fn expect_all_in_view(night: Night) {
+  camera = camera_for(night)
+  for direction in [-1.0, 0.0, 1.0] {
+    (x, height) = noise_place(night, direction)
+    expect camera.left <= x - 45.0 and x + 45.0 <= camera.right
+    expect camera.floor <= height - 18.0 and height + 18.0 <= camera.ceiling
+  }
+
+  for place in night.world.pile.cubes + night.last_belief().cubes {
+    expect camera.left + 10.0 <= F64(place) <= camera.right - 10.0
+  }
+}
+
+test "the camera takes in both piles' width and any sign, from dusk to dawn" (
+  rock: rock.Rock,
+  turns: Turns,
+) {
+  var night = Night(rock)
+  drop_after(edit night, shuffle_ms: 1200)
+  for turn in turns {
+    drop_after(edit night, shuffle_ms: 300 + Int(turn.shuffle))
+    if turn.then_looks { night.look() }
+    spend(edit night, 500)
+    expect_all_in_view(night)
+  }
+
+  while not night.is_over() { spend(edit night, 1000, Intent { shuffle: :left }) }
+  expect_all_in_view(night)
+}
