@@ -23,11 +23,7 @@ fn switch_sound() {
 }
 
 pub view SoundSwitch() {
-  <button
-    class="small"
-    aria-pressed={@has_sound.value}
-    on.click={switch_sound()}
-  >
+  <button class="small" aria-pressed={@has_sound.value} on.click={switch_sound()}>
     <Icon name={if @has_sound.value { icons.volume_2 } else { icons.volume_x }}/>
     "Sound"
   </button>

@@ -38,16 +38,16 @@ pub type Inks = neither | pink | blue | both
 // The inks of a cube at a point of the world, in millimetres, while the pile is low. Only a cube is
 // printed in flat colour, so every pixel of a row has to agree, apart from a fleck or two. `span`
 // is the width that the camera takes in, which is greater at dawn.
-pub fn cube_at(tab: BrowserTab, x: F64, height: F64, span: F64 = 335.0) -> Inks {
+pub fn cube_at(tab: BrowserTab, x: F64, height: F64, span: F64 = 350.0) -> Inks {
   row = pixels_at(tab, x, height + 2.0, span).map(inks_of)
   Inks.all.first_where(inks => row.count(other => other == inks) >= 7) else :neither
 }
 
 pub fn is_bare_paper(tab: BrowserTab, x: F64, height: F64) -> Bool {
-  pixels_at(tab, x, height, 335.0).all(color => color.r > 235 and color.g > 225)
+  pixels_at(tab, x, height, 350.0).all(color => color.r > 235 and color.g > 225)
 }
 
-pub fn is_free_of_blue(tab: BrowserTab, x: F64, height: F64, span: F64 = 335.0) -> Bool {
+pub fn is_free_of_blue(tab: BrowserTab, x: F64, height: F64, span: F64 = 350.0) -> Bool {
   pixels_at(tab, x, height, span).all(color => color.r > 235)
 }
 
@@ -56,7 +56,7 @@ pub fn pixels_at(
   tab: BrowserTab,
   x: F64,
   height: F64,
-  span: F64 = 335.0,
+  span: F64 = 350.0,
   ceiling: F64 = 230.0,
 ) -> List<TestColor> {
   sheet = tab.bounding_box(css("canvas"))

@@ -2,10 +2,15 @@
 // below the rock's middle, and y runs downward.
 import ../rules/motion { mix }
 import ../rules/night { Night }
+import ../rules/pile { top_of }
 import ../rules/world { summit }
 
 const foreground = 40.0
 const headroom = 125.0
+
+// How far a landing's sign reaches, beside and above the top of the pink pile.
+const sign_reach = 100.0
+const sign_headroom = 75.0
 
 // While the player aims, the camera climbs rather than take in more than this and shrink the cubes.
 const tallest_aiming_view = 370.0
@@ -18,14 +23,15 @@ pub data Frame { left: F64, top: F64, width: F64, height: F64, scale: F64 }
 
 // It goes by the remembered pile, since following the real one would give a collapse away.
 pub fn camera_for(night: Night) -> Camera {
-  top = summit(night.world.rock, night.last_belief().cubes.size)
+  believed = night.last_belief().cubes
+  top = summit(night.world.rock, believed.size)
   if night.is_dawn() {
-    return Camera { left: -250.0, right: 222.0, ceiling: max(top + 45.0, 230.0) }
+    return Camera { left: -250.0, right: 222.0, ceiling: max(top + sign_headroom, 230.0) }
   }
 
   ceiling = max(top + headroom, 230.0)
   floor = if night.is_looking() { 0.0 } else { max(ceiling - tallest_aiming_view, 0.0) }
-  Camera { left: -250.0, right: 85.0, floor, ceiling }
+  Camera { left: -250.0, right: F64(max(top_of(believed), 0)) + sign_reach, floor, ceiling }
 }
 
 pub fn Camera.glide(edit self, target: Camera, ms: F64) {

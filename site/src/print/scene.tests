@@ -58,7 +58,7 @@ test "each look brings the wombat and the bush back into register" {
   }
 }
 
-// The real moon's middle is at (-237, 170) at dusk, and at (-154, 191) by eleven.
+// The real moon's middle is at (-231, 170) at dusk, and at (-148, 191) by eleven.
 test "the pink moon stays where it was last seen, until a look puts it on the blue one" {
   set_time_limit(120s)
   tab = open_game()
@@ -66,14 +66,14 @@ test "the pink moon stays where it was last seen, until a look puts it on the bl
   tab.press("l")
   wait(1s)
   expect tab.texts(css(".clock b")) == ["11:00 pm"]
-  expect has_pink_moon(tab, -237.0, 170.0) and not has_one_rim(tab, -154.0, 191.0)
+  expect has_pink_moon(tab, -231.0, 170.0) and not has_one_rim(tab, -148.0, 191.0)
 
   wait(1250ms)
-  expect has_pink_moon(tab, -154.0, 191.0) and has_one_rim(tab, -154.0, 191.0)
-  expect not has_pink_moon(tab, -237.0, 170.0)
+  expect has_pink_moon(tab, -148.0, 191.0) and has_one_rim(tab, -148.0, 191.0)
+  expect not has_pink_moon(tab, -231.0, 170.0)
 
   turn_away_for(tab, 3s)
-  expect has_pink_moon(tab, -154.0, 191.0) and not has_one_rim(tab, -154.0, 191.0)
+  expect has_pink_moon(tab, -148.0, 191.0) and not has_one_rim(tab, -148.0, 191.0)
 }
 
 test "each rock's top is printed where it holds the cubes" {
