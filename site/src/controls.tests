@@ -76,6 +76,13 @@ test "the picture and the buttons fit a phone's screen together" {
   expect not tab.overflows_horizontally(css("html, .controls button"))
 }
 
+test "the caption and the buttons are on the screen of a large phone held sideways" {
+  tab = open_game()
+  tab.resize(932, 400)
+  buttons = tab.bounding_box(css(".controls"))
+  expect buttons.y + buttons.height <= 400.0
+}
+
 test "a button names its key only where there's likely to be a keyboard" {
   tab = open_game()
   expect tab.texts(css(".hold-raise small")) == ["hold Space, then let go"]
