@@ -83,6 +83,21 @@ test "the caption and the buttons are on the screen of a large phone held sidewa
   expect buttons.y + buttons.height <= 400.0
 }
 
+// The widths lie on both sides of each change of layout. A narrow screen is an upright one.
+test "from the clock to the buttons, the game fits in one screenful of any shape" {
+  set_time_limit(120s)
+  tab = open_game()
+  for width in [320, 575, 576, 895, 896, 1920] {
+    for height in [if width < 576 { 480 } else { 360 }, 500, 751, 752, 1200] {
+      tab.resize(width, height)
+      (gauges, buttons) = (tab.bounding_box(css(".gauges")), tab.bounding_box(css(".controls")))
+      expect buttons.y + buttons.height - gauges.y <= F64(height)
+      expect tab.bounding_box(css("canvas")).height > 160.0
+      expect not tab.overflows_horizontally(css("html"))
+    }
+  }
+}
+
 test "a button names its key only where there's likely to be a keyboard" {
   tab = open_game()
   expect tab.texts(css(".hold-raise small")) == ["hold Space, then let go"]
