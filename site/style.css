@@ -32,7 +32,7 @@ main {
   gap: 1rem 2rem;
   box-sizing: border-box;
   height: 100dvh;
-  min-height: 34rem;
+  min-height: 22rem;
   max-width: 96rem;
   max-height: 66rem;
   margin: 0 auto;
