@@ -1,0 +1,119 @@
+"""Opens the built page in Chromium, for the scripts that listen to it and read it."""
+import contextlib
+import functools
+import http.server
+import json
+import os
+import shutil
+import signal
+import sys
+import tempfile
+import threading
+from subprocess import PIPE, Popen
+
+# Frames come only when they're asked for, so nothing depends on how fast the machine is.
+CLOCKWORK = """
+let now = 0, waiting = []
+const settle = () => new Promise(done => setTimeout(done))
+window.requestAnimationFrame = callback => waiting.push(callback)
+
+async function pass(ms) {
+  for (const end = now + ms; now < end;) {
+    now += 100
+    for (const callback of waiting.splice(0)) callback(now)
+    do await settle(); while (!waiting.length)
+  }
+}
+
+async function hold(code, ms) {
+  const send = type => document.querySelector("main")
+    .dispatchEvent(new KeyboardEvent(type, { code, bubbles: true, cancelable: true }))
+  send("keydown")
+  await pass(ms)
+  send("keyup")
+}
+
+async function begin() {
+  while (!waiting.length || !document.querySelector("canvas")) await settle()
+  await pass(300)
+}
+"""
+
+
+class Tab:
+    """One tab, driven by the DevTools protocol over Chromium's pipes."""
+
+    def __init__(self, chromium):
+        self.chromium, self.unread, self.calls, self.session = chromium, b"", 0, {}
+        target = self.call("Target.createTarget", url="about:blank")
+        self.session = self.call("Target.attachToTarget", flatten=True, **target)
+        self.call("Page.enable")
+
+    def call(self, method, **params):
+        self.calls += 1
+        request = {"id": self.calls, "method": method, "params": params, **self.session}
+        self.chromium.stdin.write(json.dumps(request).encode() + b"\0")
+        reply = self.wait_for(lambda message: message.get("id") == self.calls)
+        assert "error" not in reply and "exceptionDetails" not in reply["result"], reply
+        return reply["result"]
+
+    def wait_for(self, is_wanted):
+        while True:
+            while b"\0" not in self.unread:
+                self.unread += self.chromium.stdout.read(1 << 20) or sys.exit("Chromium has gone")
+            text, self.unread = self.unread.split(b"\0", 1)
+            if is_wanted(message := json.loads(text)):
+                return message
+
+    def record(self, address, plan):
+        self.call("Page.navigate", url=address)
+        self.wait_for(lambda message: message.get("method") == "Page.loadEventFired")
+        options = {"awaitPromise": True, "returnByValue": True}
+        reply = self.call("Runtime.evaluate", expression=f"record({json.dumps(plan)})", **options)
+        return reply["result"]["value"]
+
+
+@contextlib.contextmanager
+def open_tab():
+    program = (
+        os.environ.get("CHROME_PATH")
+        or shutil.which("chromium")
+        or shutil.which("google-chrome")
+        or sys.exit("this needs Chromium")
+    )
+    with tempfile.TemporaryDirectory(ignore_cleanup_errors=True) as profile:
+        flags = ["--headless", "--remote-debugging-pipe", "--disable-background-networking"]
+        if os.environ.get("STET_NO_BROWSER_SANDBOX") == "1":
+            flags.append("--no-sandbox")
+
+        # Chromium reads from descriptor 3, and writes to 4.
+        shell = ["sh", "-c", 'exec "$@" 3<&0 4>&1 </dev/null >/dev/null 2>&1', "sh"]
+        command = [*shell, program, f"--user-data-dir={profile}", *flags]
+        with Popen(command, bufsize=0, stdin=PIPE, stdout=PIPE) as chromium:
+            try:
+                yield Tab(chromium)
+            finally:
+                chromium.terminate()
+
+
+class QuietHandler(http.server.SimpleHTTPRequestHandler):
+    def log_message(self, *_):
+        pass
+
+
+def serve(folder):
+    handler = functools.partial(QuietHandler, directory=folder)
+    server = http.server.ThreadingHTTPServer(("127.0.0.1", 0), handler)
+    threading.Thread(target=server.serve_forever, daemon=True).start()
+    return f"http://127.0.0.1:{server.server_port}/"
+
+
+@contextlib.contextmanager
+def open_studio(script):
+    """Gives a function that loads the page afresh, after `script`, and calls that script's `record`."""
+    signal.signal(signal.SIGALRM, lambda *_: sys.exit("the page took too long"))
+    signal.alarm(300)
+    address = serve(os.environ["SITE"])
+    with open_tab() as tab:
+        tab.call("Page.addScriptToEvaluateOnNewDocument", source="{" + CLOCKWORK + script + "}")
+        yield functools.partial(tab.record, address)
