@@ -33,6 +33,15 @@ async function hold(code, ms) {
   send("keyup")
 }
 
+function watch(owner, name, note) {
+  const call = owner[name]
+  owner[name] = function (...args) {
+    const result = call.apply(this, args)
+    note(this, args, result)
+    return result
+  }
+}
+
 async function begin() {
   while (!waiting.length || !document.querySelector("canvas")) await settle()
   await pass(300)
@@ -110,7 +119,7 @@ def serve(folder):
 
 @contextlib.contextmanager
 def open_studio(script):
-    """Gives a function that loads the page afresh, after `script`, and calls that script's `record`."""
+    """Gives a function that loads the page afresh, after `script`, and calls its `record`."""
     signal.signal(signal.SIGALRM, lambda *_: sys.exit("the page took too long"))
     signal.alarm(300)
     address = serve(os.environ["SITE"])
