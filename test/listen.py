@@ -35,6 +35,17 @@ window.AudioContext = class extends OfflineAudioContext {
   async resume() { this.#state = "running" }
 }
 
+// The grit is too rough to have a pitch that can be measured, so its filter's is noted instead.
+let grit
+window.BiquadFilterNode = class extends BiquadFilterNode {
+  constructor(...args) {
+    super(...args)
+    grit = []
+    for (const name of ["setValueAtTime", "exponentialRampToValueAtTime"])
+      watch(this.frequency, name, (_, [hertz]) => grit.push(hertz))
+  }
+}
+
 window.record = async shuffles => {
   await begin()
   const caption = () => document.querySelector(".caption").textContent
@@ -44,7 +55,7 @@ window.record = async shuffles => {
     await hold("Space", 1200)
     const before = caption(), end = now + 1000
     while (caption() == before && now < end) await pass(100)
-    landings.push({ seconds: now / 1000, caption: caption() })
+    landings.push({ seconds: now / 1000, caption: caption(), grit })
     await pass(end - now)
   }
   if (tape?.state != "running") throw Error("the page never started its sound")
@@ -99,6 +110,9 @@ def check(landing, ears):
     thud_ears = [louder_ear(*thud) for thud in thuds]
     heard = {"ear": louder_ear(*note), "slide": slide(*note), "thuds": thud_ears}
     assert heard == {"ear": side, "slide": side, "thuds": ["centre"] * count}, (caption, heard)
+
+    first, last = landing["grit"]
+    assert side == ("left" if last < first else "right" if last > first else "centre"), landing
 
 
 def main():
