@@ -12,6 +12,9 @@ pub data Cube { x: F64, height: F64, angle: F64 = 0.0, strength: F64 = 1.0 }
 pub fn blue_cubes(world: World) -> List<Cube> {
   claim result.size == world.landed + (if world.falling is none { 0 } else { 1 })
   claim begins_with_pile(result, world.rock, world.pile.cubes)
+  claim if world.falling is some(cube) {
+    identical(result[world.landed], Cube { x: cube.x, height: cube.height + 10.0 })
+  }
 
   var cubes = stacked(world.rock, world.pile.cubes) + fallen(world).reversed()
   if world.falling is some(cube) {
@@ -27,6 +30,9 @@ pub fn pink_cubes(night: Night) -> List<Cube> {
   claim if night.gaze is :away {
     begins_with_pile(result, night.world.rock, night.memory.cubes)
   }
+
+  // Each cube is there once, so the plate has no room to show where an unseen one really went.
+  claim result.size == night.world.landed + (if night.world.falling is none { 0 } else { 1 })
 
   // By the last step of even the shortest look, the two plates have the very same cubes.
   claim if night.gaze is :looking(_) and night.ms_since_turn >= stare_ms - step_ms {

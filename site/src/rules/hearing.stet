@@ -46,6 +46,10 @@ pub fn caption(landing: Landing) -> Text {
   claim result.ends_with("right.") == (landing.error > 0)
   claim result.ends_with("centre.") == (landing.error == 0)
 
+  // Nor does it name the wrong side anywhere else.
+  claim result.contains("left") == (landing.error < 0)
+  claim result.contains("right") == (landing.error > 0)
+
   wording(noise_of(landing.error.abs()), side_of(landing.error))
 }
 

@@ -152,6 +152,8 @@ pub fn Night.step(edit self, intent: Intent) -> Landing? {
   claim if old @gaze is :away {
     spec believed = old @memory.cubes
     @memory.cubes == if result is none { believed } else { believed + [believed.last() else 0] }
+      and @memory.fallen == old @memory.fallen
+      and @memory.as_of_ms == old @memory.as_of_ms
   }
 
   // A cube that lands during a look joins the illusion just as perfectly.
@@ -171,6 +173,11 @@ pub fn Night.step(edit self, intent: Intent) -> Landing? {
   claim @looks == old @looks and (old @is_looking() or @gaze is :away)
   claim @elapsed_ms
     == if @gaze is :away { min(old @elapsed_ms + step_ms, night_ms) } else { old @elapsed_ms }
+
+  // Once the night is over, nothing holds the inspector up, not even a look.
+  claim if old @elapsed_ms == night_ms and old @world.falling is none {
+    @morning_ms == old @morning_ms + step_ms
+  }
 
   landing = @world.step()
   @ms_since_landing += step_ms

@@ -55,7 +55,9 @@ pub fn World.step(edit self) -> Landing? {
     spec x = cube.x + (cube.speed + @breeze()) * step_seconds
     spec height = cube.height + cube.climb * step_seconds
     if height > @rock.height + F64(20 * old @pile.cubes.size) {
-      result is none and @falling is some(next) and identical((next.x, next.height), (x, height))
+      result is none
+        and @falling is some(next)
+        and identical((next.x, next.height, next.speed), (x, height, cube.speed))
     } else {
       @falling is none
         and result is some(landing)
