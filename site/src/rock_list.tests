@@ -19,6 +19,22 @@ test "picking a rock in the middle of a night starts afresh, and records nothing
   expect tab.texts(css(".believed")) == ["Believed: 1 cube"]
 }
 
+test "Enter on the rock that was picked only asks, and the night goes on" {
+  tab = open_game()
+  tab.click("The Bishop")
+  for _ in 0..3 { drop_cube(tab) }
+  for _ in 0..3 { tab.press("enter") }
+  expect tab.texts(css(".believed, .clock b")) == ["Believed: 3 cubes", "9:30 pm"]
+  expect tab.texts(css(".question p")) == ["Start again on The Bishop?"]
+
+  hold(tab, "space", 2s)
+  wait(1s)
+  expect tab.texts(css(".believed, .clock b")) == ["Believed: 4 cubes", "9:40 pm"]
+  expect tab.texts(css(".question button")) == ["Keep stacking", "Abandon"]
+  tab.press("escape")
+  expect tab.texts(css(".believed, .question")) == ["Believed: 4 cubes"]
+}
+
 test "the real height is recorded for its own rock, and outlasts a reload" {
   set_time_limit(120s)
   tab = open_game()
