@@ -4,6 +4,7 @@ import ./game
 import ./morning { Choices, ReportCard }
 import ./readouts { Captions, Gauges }
 import ./rock_list { RockList }
+import ./rules/night { Night }
 import ./speaker { Speaker, WebAudio }
 import ./stage { Stage }
 
@@ -11,6 +12,9 @@ with Speaker = WebAudio {}
 
 // A speaker that hasn't been woken plays nothing.
 claim before WebAudio.play(_, _) { WebAudio.wake called }
+
+// No key or button replaces a night that has cubes to lose.
+claim before game.begin(_) { Night.is_at_stake returned false }
 
 view Page() {
   <main on.keydown={controls.key_down(event)} on.keyup={controls.key_up(event)}>

@@ -35,6 +35,27 @@ test "Enter on the rock that was picked only asks, and the night goes on" {
   expect tab.texts(css(".believed, .question")) == ["Believed: 4 cubes"]
 }
 
+test "no way of pressing a rock loses a night, even while its first cube is in the air" {
+  set_time_limit(120s)
+  (width, height) = each((1280, 720), (576, 360), (320, 480))
+  tab = open_game()
+  tab.resize(width, height)
+  hold(tab, "space", 1200ms)
+  for rock in Rock.all {
+    tab.click(rock.title)
+    tab.press("escape")
+    tab.double_click(rock.title)
+    for key in ["enter", "enter", "space", "ctrl+space", "shift+enter"] { tab.press(key) }
+    tab.key_down("enter")
+    for _ in 0..3 { tab.key_repeat("enter") }
+    tab.key_up("enter")
+  }
+
+  wait(1s)
+  expect tab.name_of(css("canvas"))
+    == "The wombat has its back to The Loaf, and believes in 1 cube."
+}
+
 test "the real height is recorded for its own rock, and outlasts a reload" {
   set_time_limit(120s)
   tab = open_game()

@@ -83,6 +83,11 @@ pub fn Night.can_look(self) -> Bool { not @is_looking() and not @is_dawn() }
 // A cube that's in the air at dawn still gets to land.
 pub fn Night.is_over(self) -> Bool { @is_dawn() and @world.falling is none }
 
+// From when the first cube is let go until the night is over, there's work to lose.
+pub fn Night.is_at_stake(self) -> Bool {
+  @world.falling is not none or (@world.landed > 0 and not @is_dawn())
+}
+
 // What the wombat believes with its back turned, or would believe but for the present look.
 pub fn Night.last_belief(self) -> read Memory {
   if @gaze is :looking(illusion) { illusion } else { @memory }
@@ -91,6 +96,7 @@ pub fn Night.last_belief(self) -> read Memory {
 pub fn Night.look(edit self) {
   // Looking changes nothing that's real.
   claim identical(@world, old @world)
+  claim @is_at_stake() == (old @is_at_stake() and not @is_over())
 
   // It's allowed whenever the wombat's back is turned before dawn. It puts the memory right, and
   // costs half an hour, or whatever is left.
@@ -130,6 +136,8 @@ pub fn Night.release(edit self) -> Bool {
   } else {
     identical(@world, old @world)
   }
+
+  claim @is_at_stake() == (result or old @is_at_stake())
 
   // It's no way to get a look, to end one, or to move the clock.
   claim @gaze == old @gaze and @ms_since_turn == old @ms_since_turn
@@ -173,6 +181,8 @@ pub fn Night.step(edit self, intent: Intent) -> Landing? {
   claim @looks == old @looks and (old @is_looking() or @gaze is :away)
   claim @elapsed_ms
     == if @gaze is :away { min(old @elapsed_ms + step_ms, night_ms) } else { old @elapsed_ms }
+
+  claim @is_at_stake() == (old @is_at_stake() and not @is_over())
 
   // Once the night is over, nothing holds the inspector up, not even a look.
   claim if old @elapsed_ms == night_ms and old @world.falling is none {
