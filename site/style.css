@@ -175,6 +175,7 @@ button[aria-pressed="true"] { background: var(--pale-pink); color: var(--overpri
 .controls small { color: inherit; font: 400 0.9rem var(--font-sans) }
 
 .controls .hold-raise[aria-pressed="false"],
+.question button:first-of-type,
 .choices button:first-child { background: var(--blue); color: var(--paper) }
 
 .controls.choices { grid-template-columns: none; grid-auto-flow: column; grid-auto-columns: 1fr }
@@ -219,6 +220,26 @@ h2 {
 
 .rocks button:hover:enabled { box-shadow: inset 4px 0 var(--pink) }
 
+/* The question takes the title's place, so that it moves nothing and covers none of the game. */
+main:has(.question) > header { opacity: 0 }
+
+.question {
+  grid-area: header;
+  z-index: 1;
+  display: flex;
+  flex-wrap: wrap;
+  place-content: center;
+  align-items: center;
+  gap: 0.5rem;
+  box-sizing: border-box;
+  padding: 0 0.5rem;
+  border: 2px solid var(--blue);
+  background: var(--pale-pink);
+}
+
+.question b { white-space: nowrap }
+.question button { flex: none; padding: 0 0.6rem }
+
 @media (height < 47rem) and (width >= 56rem) {
   main { row-gap: 0.6rem; padding-block: 0.9rem }
   main > header, aside { font-size: 0.95rem; line-height: 1.25 }
@@ -242,6 +263,18 @@ h2 {
   aside { margin-top: 1rem }
   .rocks button { height: 2.75rem }
   .stage { height: max(100svh - 6.75rem, 22rem); gap: 0.45rem; scroll-margin-top: 8rem }
+
+  .question {
+    position: fixed;
+    inset: 0 0 auto;
+    flex-wrap: nowrap;
+    gap: 0.35rem;
+    height: clamp(2.25rem, 100svh - 34rem, 3.75rem);
+    font-size: min(4.2vw, 1rem);
+    line-height: 1.1;
+  }
+
+  .question button { height: 80%; min-height: 0; font-size: min(3.3vw, 0.85rem) }
 }
 
 @media (width < 36rem) {

@@ -2,6 +2,7 @@ import ./audio { SoundSwitch }
 import ./controls
 import ./game
 import ./morning { Choices, ReportCard }
+import ./question { Question }
 import ./readouts { Captions, Gauges }
 import ./rock_list { RockList }
 import ./rules/night { Night }
@@ -13,11 +14,15 @@ with Speaker = WebAudio {}
 // A speaker that hasn't been woken plays nothing.
 claim before WebAudio.play(_, _) { WebAudio.wake called }
 
-// No key or button replaces a night that has cubes to lose.
-claim before game.begin(_) { Night.is_at_stake returned false }
+// Nothing but Abandon replaces a night that has cubes to lose.
+claim before game.begin(_) { Night.is_at_stake returned false or question.means_abandon returned true }
 
 view Page() {
-  <main on.keydown={controls.key_down(event)} on.keyup={controls.key_up(event)}>
+  <main
+    on.keydown={controls.key_down(event)}
+    on.keydown.escape={question.keep_stacking()}
+    on.keyup={controls.key_up(event)}
+  >
     <header>
       <h1>"The Wombat Cannot Look"</h1>
       <p>
@@ -36,6 +41,7 @@ view Page() {
       <RockList/>
       <SoundSwitch/>
     </aside>
+    <Question/>
   </main>
 }
 

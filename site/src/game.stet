@@ -14,6 +14,10 @@ pub var night = new_night(:loaf)
 pub var camera = camera_for(@night)
 pub var let_go_early = false
 var unspent_ms = 0.0
+var proposed: Rock? = none
+
+// The rock that the player is being asked to abandon this night for.
+pub live question: Rock? = if @night.is_at_stake() { @proposed } else { none }
 
 // This is none until the inspector has spoken.
 pub live report: Report? = if @night.morning_ms >= verdict_ms { inspect(@night) } else { none }
@@ -25,8 +29,19 @@ task keep_record {
   records.enter(@night.world.rock, inspect(@night).height)
 }
 
-pub fn begin(rock: Rock) {
+pub fn pick(rock: Rock) {
+  if @night.is_at_stake() { @proposed = rock } else { begin(rock) }
+}
+
+pub fn keep_stacking() { @proposed = none }
+
+pub fn abandon() {
+  if @question is some(rock) { begin(rock) }
+}
+
+fn begin(rock: Rock) {
   @night = new_night(rock)
+  @proposed = none
   @let_go_early = false
 }
 

@@ -33,6 +33,13 @@ pub fn wait_for_verdict(tab: BrowserTab) {
   tab.set_frame_rate(10)
 }
 
+pub fn is_on_screen(tab: BrowserTab, target: Str, width: Int, height: Int) -> Bool {
+  boxes = tab.bounding_boxes(target)
+  not boxes.is_empty() and boxes.all(box => {
+    0.0 <= box.x <= F64(width) - box.width and 0.0 <= box.y <= F64(height) - box.height
+  })
+}
+
 pub type Inks = neither | pink | blue | both
 
 // The inks of a cube at a point of the world, in millimetres, while the pile is low. Only a cube is

@@ -28,9 +28,9 @@ action keep_print() {
 
 pub view Choices() {
   <div class="controls choices">
-    <button autofocus on.click={game.begin(game.night.world.rock)}>"Another night"</button>
+    <button autofocus on.click={game.pick(game.night.world.rock)}>"Another night"</button>
     if game.night.world.rock.next() is some(rock) {
-      <button on.click={game.begin(rock)}>"Next rock"</button>
+      <button on.click={game.pick(rock)}>"Next rock"</button>
     }
     <button on.click={keep_print()}>"Keep the print"</button>
   </div>

@@ -1,12 +1,13 @@
-// The choice of rocks. Picking one starts a new night on it.
+// The choice of rocks. Picking one starts a new night on it, or asks if there are cubes to lose.
 import ./game
+import ./question { show_game }
 import ./records
 import ./rules/rock { Rock, weather_on }
 
-// On a phone the list is below the game, which has to be brought back into view.
+// Asking scrolls nothing, so a second click finds the same rock.
 fn choose(rock: Rock) {
-  game.begin(rock)
-  Window.scroll_into_view("stage")
+  game.pick(rock)
+  if game.question is none { show_game() }
 }
 
 pub view RockList() {

@@ -3,10 +3,11 @@ import ./helpers { drop_cube, hold, open_game, wait_for_dawn, wait_for_verdict }
 
 with test_tabs
 
-test "picking a rock in the middle of a night starts afresh, and records nothing" {
+test "abandoning a night for another rock starts afresh, and records nothing" {
   tab = open_game()
   drop_cube(tab, shuffle: 1s)
   tab.click("The Thumb")
+  tab.click("Abandon")
   expect tab.name_of(css("canvas")) == "The wombat faces The Thumb, and sees 0 cubes."
   expect tab.texts(css(".clock b")) == ["9:00 pm"]
   expect tab.texts(css(".caption")) == ["Hold Backward to begin."]
@@ -14,9 +15,10 @@ test "picking a rock in the middle of a night starts afresh, and records nothing
   expect tab.texts(css(".rocks button"))
     == ["The Loaf", "The Bishop", "The Heap", "The Thumb", "The Hubris"]
 
-  // The rock's button still has the focus, and Space mustn't press it again.
+  // A rock's button keeps the focus, and Space mustn't press it again.
+  tab.click("The Thumb")
   drop_cube(tab)
-  expect tab.texts(css(".believed")) == ["Believed: 1 cube"]
+  expect tab.texts(css(".believed, .question")) == ["Believed: 1 cube"]
 }
 
 test "Enter on the rock that was picked only asks, and the night goes on" {
