@@ -1,6 +1,6 @@
 import ../rules/night { Intent, stare_ms }
 import ../rules/helpers { drop_after, spend }
-import ./camera { camera_for }
+import ./camera { Frame, camera_for }
 
 type Shuffles = List<u8> where it.size <= 8
 
@@ -101,4 +101,41 @@ test "the camera climbs with a tall pink pile, and pulls back to the ground for 
   expect camera_for(night).floor == 89.0 and camera_for(night).ceiling == 459.0
   night.look()
   expect camera_for(night).floor == 0.0 and camera_for(night).ceiling == 459.0
+}
+
+// This is a little more than the cube, since it's printed with a margin of bare paper.
+fn Cube.covers(self, x: F64, height: F64) -> Bool {
+  (across, up) = (x - @x, height - @height)
+  (sin, cos) = (@angle.sin(), @angle.cos())
+  max((across * cos - up * sin).abs(), (across * sin + up * cos).abs()) < 11.2
+}
+
+// How many of a hundred points on a cube's face are in the frame, and under no other cube.
+fn percent_showing(cubes: [Cube], index: Int, frame: Frame) -> Int {
+  cube = cubes[index]
+  (sin, cos) = (cube.angle.sin(), cube.angle.cos())
+  List
+    .filled_by(100, point => {
+      (across, up) = (F64(point % 10 * 2 - 9), F64(point / 10 * 2 - 9))
+      (x, height) = (cube.x + across * cos + up * sin, cube.height - across * sin + up * cos)
+      0.0 <= x - frame.left <= frame.width
+        and 0.0 <= -height - frame.top <= frame.height
+        and cubes.count(other => other.covers(x, height)) == 1
+    })
+    .count(is_showing => is_showing)
+}
+
+test "twelve cubes that are dropped without shuffling can be counted on the ground" {
+  var night = Night(:loaf)
+  for _ in 0..12 {
+    spend(edit night, 2000, Intent { is_raising: true })
+    expect night.release()
+    spend(edit night, 1000)
+  }
+
+  night.look()
+  spend(edit night, 3000)
+  (cubes, frame) = (blue_cubes(night.world), camera_for(night).frame(361.0, 553.0))
+  showing = List.filled_by(cubes.size, i => percent_showing(cubes, i, frame))
+  expect showing.count(percent => percent >= 50) == 12 and pink_cubes(night) == cubes
 }
