@@ -74,7 +74,9 @@ class Tab:
             if is_wanted(message := json.loads(text)):
                 return message
 
-    def record(self, address, plan):
+    def record(self, address, plan, size=(800, 600)):
+        screen = {"width": size[0], "height": size[1], "deviceScaleFactor": 1, "mobile": False}
+        self.call("Emulation.setDeviceMetricsOverride", **screen)
         self.call("Page.navigate", url=address)
         self.wait_for(lambda message: message.get("method") == "Page.loadEventFired")
         options = {"awaitPromise": True, "returnByValue": True}

@@ -139,3 +139,57 @@ test "twelve cubes that are dropped without shuffling can be counted on the grou
   showing = List.filled_by(cubes.size, i => percent_showing(cubes, i, frame))
   expect showing.count(percent => percent >= 50) == 12 and pink_cubes(night) == cubes
 }
+
+// Each round is one cube. `bias` sends them all to the left, onto the rock, or to the right.
+data Play { rock: Rock, bias: u8, shuffles: [u8; 24], count: u8 }
+
+fn Play.rounds(self) -> List<Int> {
+  @shuffles[Int(@count) % 24..].map(shuffle => 4 * Int(@bias) + Int(shuffle))
+}
+
+// A cube that's still on the move passes behind those at rest. No sheet shows less than this frame.
+fn expect_countable(night: Night) {
+  camera = camera_for(night)
+  frame = camera.frame(camera.right - camera.left, camera.ceiling - camera.floor + 40.0)
+  var resting = List<Cube>()
+  for i, cube in fallen(night.world) {
+    if night.world.strays[i].is_resting { resting.push(cube) }
+  }
+
+  for i, cube in resting {
+    neighbours = resting.count(other => other.x * cube.x > 0.0)
+    expect neighbours > 12 or percent_showing(resting, i, frame) >= 50
+  }
+}
+
+test "up to twelve cubes at rest on a side each show half a face, after a look and at dawn" (
+  play: Play,
+  wait: u8,
+) {
+  var night = Night(play.rock)
+  for shuffle_ms in play.rounds() { drop_after(edit night, shuffle_ms: shuffle_ms) }
+  spend(edit night, 5 * Int(wait))
+  night.look()
+  spend(edit night, stare_ms)
+  expect_countable(night)
+  while night.morning_ms < 1000 { spend(edit night, 1000, Intent { shuffle: :left }) }
+  expect_countable(night)
+}
+
+// In one step, the longest fall covers 6 mm.
+test "a fallen cube is never printed with a skip or a jerk, and once at rest it stays" (
+  play: Play,
+) {
+  var night = Night(play.rock)
+  for shuffle_ms in play.rounds() { drop_after(edit night, shuffle_ms: shuffle_ms) }
+  for _ in 0..800 {
+    (strays, before) = (copy night.world.strays, fallen(night.world))
+    spend(edit night, step_ms)
+    after = fallen(night.world)
+    for i, cube in before {
+      expect (after[i].x - cube.x).abs() < 3.0 and (after[i].height - cube.height).abs() < 6.0
+      expect (after[i].angle - cube.angle).abs() < 0.2
+      if strays[i].is_resting { expect after[i] == cube }
+    }
+  }
+}

@@ -1,0 +1,101 @@
+#!/usr/bin/env python3
+"""Drops cubes wide in the built page, and counts them on the ground by their pixels."""
+from studio import open_studio
+
+# The grain and the dots make one patch of a cube a little darker than another.
+GRAIN = 0.85
+
+# A patch is twelve millimetres square, and its light is its mean red, green and blue.
+COUNTER = """
+const inks = { "#155fc7": "blue", "#ff4f9a": "pink" }
+const pen = CanvasRenderingContext2D.prototype
+let cubes = [], place
+
+window.Path2D = class extends Path2D {
+  constructor(outline = "") { super(outline); this.is_cube = outline.startsWith("M-7-9.4H7") }
+}
+watch(pen, "translate", (_, args) => place = args)
+watch(pen, "fill", (context, [path]) => {
+  const ink = inks[context.fillStyle], { a, b, e, f } = context.getTransform()
+  if (path.is_cube && ink) cubes.push({ ink, place, x: e, y: f, scale: Math.hypot(a, b) })
+})
+
+function light(picture, { x, y, scale }, across = 0, down = 0) {
+  const [left, top, size] = [x + (across - 6) * scale, y + (down - 6) * scale, 12 * scale]
+    .map(Math.round)
+  const sums = [0, 0, 0]
+  for (let row = top; row < top + size; row++)
+    for (let column = left; column < left + size; column++)
+      for (const color of [0, 1, 2]) {
+        const is_inside = 0 <= column && column < picture.width && 0 <= row && row < picture.height
+        sums[color] += is_inside ? picture.data[4 * (row * picture.width + column) + color] : 255
+      }
+  return sums.map(sum => sum / size ** 2)
+}
+
+async function see() {
+  cubes = []
+  await pass(100)
+  const canvas = document.querySelector("canvas"), steps = [-8, -4, 0, 4, 8]
+  const picture = canvas.getContext("2d").getImageData(0, 0, canvas.width, canvas.height)
+  const patches = cube =>
+    steps.flatMap(across => steps.map(down => light(picture, cube, across, down)))
+  return {
+    cubes: cubes.map(cube => ({ ...cube, light: light(picture, cube) })),
+    darkest: Math.min(...cubes.flatMap(patches).map(([red, green, blue]) => red + green + blue)),
+    thought: document.querySelector(".thought").textContent,
+  }
+}
+
+async function miss(count) {
+  for (let cube = 0; cube < count; cube++) {
+    await hold("Space", 2000)
+    await pass(1000)
+  }
+}
+
+window.record = async ({ first, more }) => {
+  await begin()
+  await miss(first)
+  document.querySelector("[aria-label=Look]").click()
+  const look = []
+  while (look.length < 30) look.push(await see())
+  if (!more) return { look }
+  await miss(more)
+  const away = await see()
+  while (!document.querySelector(".report")) await pass(1000)
+  return { look, away, dawn: await see() }
+}
+"""
+
+
+def on_ground(sight, ink):
+    places = [cube["place"] for cube in sight["cubes"] if cube["ink"] == ink]
+    return sorted((x, down) for x, down in places if down > -20)
+
+
+def main():
+    with open_studio(COUNTER) as record:
+        for size, more in [((1280, 720), 3), ((390, 844), 17)]:
+            alone = record({"first": 1}, size)["look"][-1]
+            night = record({"first": 12, "more": more}, size)
+            seen, away, dawn = night["look"][-1], night["away"], night["dawn"]
+            darkest = min(sight["darkest"] for sight in [*night["look"], away, dawn])
+            assert darkest > GRAIN * alone["darkest"], (size, darkest, alone["darkest"])
+
+            # Each of the twelve has the colour of a cube that lies alone in both inks.
+            assert seen["thought"] == "“Ah. I had counted 12, and I see 0.”", seen["thought"]
+            twelve = on_ground(seen, "blue")
+            assert len(twelve) == 12 and on_ground(seen, "pink") == twelve, seen
+            for cube in seen["cubes"]:
+                for light, expected in zip(cube["light"], alone["cubes"][0]["light"]):
+                    assert GRAIN < light / expected < 1 / GRAIN, (cube, alone)
+
+            # Later misses stay secret until dawn, and stir nothing.
+            assert on_ground(away, "pink") == twelve and on_ground(away, "blue") == [], away
+            assert on_ground(dawn, "pink") == twelve, dawn
+            blue = on_ground(dawn, "blue")
+            assert len(blue) == 12 + more and all(place in blue for place in twelve), dawn
+
+
+main()
