@@ -12,6 +12,9 @@ const headroom = 125.0
 const sign_reach = 100.0
 const sign_headroom = 75.0
 
+// A look takes in this much beyond the middle of a fallen cube.
+const berth_reach = 16.0
+
 // While the player aims, the camera climbs rather than take in more than this and shrink the cubes.
 const tallest_aiming_view = 370.0
 
@@ -30,8 +33,13 @@ pub fn camera_for(night: Night) -> Camera {
   }
 
   ceiling = max(top + headroom, 230.0)
-  floor = if night.is_looking() { 0.0 } else { max(ceiling - tallest_aiming_view, 0.0) }
-  Camera { left: -250.0, right: F64(max(top_of(believed), 0)) + sign_reach, floor, ceiling }
+  right = F64(max(top_of(believed), 0)) + sign_reach
+  if not night.is_looking() {
+    return Camera { left: -250.0, right, floor: max(ceiling - tallest_aiming_view, 0.0), ceiling }
+  }
+
+  furthest_berth = night.world.strays.filter_map(stray => stray.bounce?.to.x).max() else 0.0
+  Camera { left: -250.0, right: max(right, furthest_berth + berth_reach), ceiling }
 }
 
 pub fn Camera.glide(edit self, target: Camera, ms: F64) {

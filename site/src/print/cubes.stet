@@ -6,8 +6,9 @@ import ../rules/rock { Rock }
 import ../rules/world { World, summit }
 import ./impression { correction }
 
-// `x` and `height` are those of its middle, and `strength` is how much ink it has.
-pub data Cube { x: F64, height: F64, angle: F64 = 0.0, strength: F64 = 1.0 }
+// `x` and `height` are those of its middle, and `strength` is how much ink it has. One that
+// `is_lying` is at rest on the ground.
+pub data Cube { x: F64, height: F64, angle: F64 = 0.0, strength: F64 = 1.0, is_lying: Bool = false }
 
 pub fn blue_cubes(world: World) -> List<Cube> {
   claim result.size == world.landed + (if world.falling is none { 0 } else { 1 })
@@ -61,12 +62,12 @@ fn stacked(rock: Rock, places: [Int]) -> List<Cube> {
   })
 }
 
-// Each rolls a different distance toward the viewer, which puts it lower on the sheet.
+// A cube that's nearer to the viewer is lower on the sheet.
 fn fallen(world: World) -> List<Cube> {
   List.filled_by(world.strays.size, i => {
     stray = world.strays[i]
-    nearness = F64(8 + i * 13 % 29) * ease(stray.height, from: 70.0, to: F64(half_cube))
-    Cube { x: stray.x, height: stray.height - nearness, angle: stray.angle }
+    height = stray.height - stray.nearness
+    Cube { x: stray.x, height, angle: stray.angle, is_lying: stray.is_resting }
   })
 }
 
@@ -87,5 +88,6 @@ fn between(from: Cube, to: Cube, share: F64) -> Cube {
     x: mix(from.x, to.x, share),
     height: mix(from.height, to.height, share * share),
     angle: mix(from.angle, to.angle, share),
+    is_lying: from.is_lying,
   }
 }

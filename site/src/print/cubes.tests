@@ -94,6 +94,24 @@ test "a fallen cube that has been seen is remembered where it lies" {
   expect pink_cubes(night) == [Cube { x: 0.0, height: 44.0 }, seen[0]]
 }
 
+test "later misses change neither the fallen cubes that were seen, nor the camera's width" (
+  play: Play,
+) {
+  var busy = Night(play.rock)
+  for shuffle_ms in play.rounds() { drop_after(edit busy, shuffle_ms: shuffle_ms) }
+  busy.look()
+  spend(edit busy, stare_ms, Intent { is_raising: true })
+  var idle = copy busy
+  for _ in 0..100 {
+    spend(edit busy, 50, Intent { is_raising: true })
+    spend(edit idle, 50)
+    if busy.wombat.is_ready() { expect busy.release() }
+    seen = pink_cubes(busy)[busy.memory.cubes.size..][..busy.memory.fallen]
+    expect seen == pink_cubes(idle)[idle.memory.cubes.size..]
+    expect camera_for(busy).right == camera_for(idle).right
+  }
+}
+
 test "the camera climbs with a tall pink pile, and pulls back to the ground for a look" {
   var night = Night(:loaf)
   for _ in 0..15 { drop_after(edit night) }

@@ -9,6 +9,7 @@ import ./impression
 import ./press { Ink, Press }
 
 const outline = "M-7-9.4H7Q9.4-9.4 9.4-7V7Q9.4 9.4 7 9.4H-7Q-9.4 9.4-9.4 7V-7Q-9.4-9.4-7-9.4Z"
+const margin = "M-7-11H7Q11-11 11-7V7Q11 11 7 11H-7Q-11 11-11 7V-7Q-11-11-7-11Z"
 const shaded_side = "M5-9.4H7Q9.4-9.4 9.4-7V7Q9.4 9.4 7 9.4H-7Q-9.4 9.4-9.4 6H3Q5 6 5 4Z"
 const plumb_line = "M0 13V27"
 const fibres = "M-6-4l3-1.5M-1 1l3 1M-6 2.5l1.5.5M1-5l1 1"
@@ -19,8 +20,32 @@ pub fn draw_piles(press: Press, night: Night) {
   blue = blue_cubes(night.world).map(cube => Cube { ..cube, strength })
   pink = pink_cubes(night)
   for cube in blue + pink { clear_for(press, cube) }
-  for cube in pink { ink_cube(press, cube, :pink) }
-  for cube in blue { ink_cube(press, cube, :blue) }
+  ink_plate(press, pink, :pink)
+  ink_plate(press, blue, :blue)
+}
+
+// Each cube is cut away wherever a later one covers it, so no spot takes the same ink twice. Those
+// on the ground come last, so that a cube on its way there hides none of them.
+fn ink_plate(press: Press, plate: [Cube], ink: Ink) {
+  cubes = plate.sorted_by(cube => cube.is_lying)
+  for i, cube in cubes {
+    if cube.strength == 0.0 { continue }
+    covers = cubes[i + 1..].filter(other => may_overlap(cube, other))
+    press.outside(covers.map(cutout), () => ink_cube(press, cube, ink))
+  }
+}
+
+fn may_overlap(a: Cube, b: Cube) -> Bool {
+  max((a.x - b.x).abs(), (a.height - b.height).abs()) < reach(a) + reach(b)
+}
+
+fn reach(cube: Cube) -> F64 { F64(half_cube) * (cube.angle.sin().abs() + cube.angle.cos().abs()) }
+
+fn cutout(cube: Cube) -> Path2D {
+  (sin, cos) = (cube.angle.sin(), cube.angle.cos())
+  shape = Path2D()
+  shape.add_path(Path2D(margin), a: cos, b: sin, c: -sin, d: cos, e: cube.x, f: -cube.height)
+  shape
 }
 
 // An outline marks the middle of the sway while the wombat shuffles. Then the cube itself appears.

@@ -45,6 +45,19 @@ pub fn Press.faded(self, strength: F64, draw: fn()) {
   @pen.restore()
 }
 
+// Nothing that `draw` prints falls inside any of the shapes.
+pub fn Press.outside(self, shapes: [Path2D], draw: fn()) {
+  @pen.save()
+  for shape in shapes {
+    rest = box(-5000.0, -5000.0, 10_000.0, 10_000.0)
+    rest.add_path(shape)
+    @pen.clip(rest, :evenodd)
+  }
+
+  draw()
+  @pen.restore()
+}
+
 pub fn Press.fill(self, shape: Path2D, ink: Ink) {
   @pen.global_composite_operation = :multiply
   @pen.fill_style = ink.color

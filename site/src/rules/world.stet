@@ -2,7 +2,7 @@
 import ./motion { gravity, step_seconds }
 import ./pile { Landing, Pile, Side, Spill, cube_size, half_cube }
 import ./rock { Rock }
-import ./stray { Stray }
+import ./stray { Stray, step_strays }
 
 // A cube on its way down. `height` is that of its underside, and `speed` is rightward.
 pub data Falling { x: F64, height: F64, speed: F64 = 0.0, climb: F64 = 0.0 }
@@ -84,10 +84,13 @@ pub fn World.step(edit self) -> Landing? {
     }
   }
 
+  // Nothing stirs a fallen cube that's at rest.
+  claim every i, stray in old @strays { not stray.is_resting or identical(@strays[i], stray) }
+
   @weather_seconds += step_seconds
   breeze = @breeze()
   @air_travel += breeze * step_seconds
-  for edit stray in @strays { stray.step(@rock, @pile.cubes, breeze) }
+  step_strays(edit @strays, @rock, @pile.cubes, breeze)
 
   cube = blown(try @falling, breeze)
   if cube.height > summit(@rock, @pile.cubes.size) {

@@ -72,6 +72,30 @@ test "cubes tumble from where they stood, and come to rest on the side that gave
   expect world.strays.all(stray => stray.is_resting and sign * stray.x > Rock.loaf.foot)
 }
 
+// The column stands 9 mm off the rock's middle, and the cubes that lean further bring it all down.
+test "a tall column that topples goes smoothly to the ground, and its first twelve lie apart" {
+  (sign, count) = (each(-1.0, 1.0), each(10, 40))
+  var world = World(:loaf, 0.0)
+  while world.strays.is_empty() {
+    x = sign * if world.landed < count { 9.0 } else { 16.0 }
+    _ = world.drop_and_wait(Falling { x, height: summit(:loaf, world.landed) })
+  }
+
+  for _ in 0..1000 {
+    before = copy world.strays
+    _ = world.step()
+    for i, stray in world.strays {
+      expect (stray.x - before[i].x).abs() < 3.0 and (stray.height - before[i].height).abs() < 7.0
+    }
+
+    places = world.strays.filter(stray => stray.is_resting).map(stray => stray.x).sorted()
+    if places.size > 12 { continue }
+    for i in 1..places.size { expect places[i] - places[i - 1] >= 9.0 }
+  }
+
+  expect world.pile.cubes == [] and world.strays.all(stray => stray.is_resting)
+}
+
 // It has fallen 288 mm, at 720 mm a second by now, and has 112 mm to go.
 test "a cube that misses everything doesn't stop in mid-air beside the rock" {
   var world = World(:hubris, 0.0)
