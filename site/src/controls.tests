@@ -1,5 +1,5 @@
-import test_tabs { BrowserTab, css, wait }
-import ./helpers { hold, open_game }
+import test_tabs { BrowserTab, css, open_blank_tab, wait }
+import ./helpers { hold, is_on_screen, open_game }
 
 with test_tabs
 
@@ -81,6 +81,16 @@ test "the caption and the buttons are on the screen of a large phone held sidewa
   tab.resize(932, 400)
   buttons = tab.bounding_box(css(".controls"))
   expect buttons.y + buttons.height <= 400.0
+}
+
+const game_parts = ".gauges, .clock, canvas, .caption, .thought, .controls button"
+
+test "on a small screen, the page opens with the whole game in view" {
+  (width, height) = each((667, 375), (844, 390), (576, 360), (320, 480))
+  tab = open_blank_tab()
+  tab.resize(width, height)
+  tab.visit("/")
+  expect tab.count(css(game_parts)) == 9 and is_on_screen(tab, css(game_parts), width, height)
 }
 
 // The widths lie on both sides of each change of layout. A narrow screen is an upright one.
