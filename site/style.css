@@ -259,7 +259,7 @@ main:has(.question) > header { opacity: 0 }
   }
 
   main > header p { font-size: 0.9rem; line-height: 1.2 }
-  h1 { margin-bottom: 0.25rem; font-size: min(6.2vw, 2rem) }
+  h1 { margin-bottom: 0.25rem; font-size: min(5.8vw, 2rem) }
   aside { margin-top: 1rem }
   .rocks button { height: 2.75rem }
   .stage { height: max(100svh - 6.75rem, 22rem); gap: 0.45rem; scroll-margin-top: 8rem }
@@ -269,7 +269,7 @@ main:has(.question) > header { opacity: 0 }
     inset: 0 0 auto;
     flex-wrap: nowrap;
     gap: 0.35rem;
-    height: clamp(2.25rem, 100svh - 34rem, 3.75rem);
+    height: 3.75rem;
     font-size: min(4.2vw, 1rem);
     line-height: 1.1;
   }
@@ -281,7 +281,7 @@ main:has(.question) > header { opacity: 0 }
   .stage { min-height: 30rem }
   .gauges { flex-wrap: wrap; justify-content: space-between; font-size: 0.95rem }
   .gauges b { font-size: 0.85rem }
-  .breeze { text-align: right }
+  .believed, .breeze { min-width: 0 }
   .clock { flex-basis: 100% }
   .clock b { min-width: 4.4rem; text-align: left }
   .captions { height: 4rem }
@@ -289,6 +289,27 @@ main:has(.question) > header { opacity: 0 }
   .thought { font-size: 1rem }
   .controls { grid-template-columns: 1fr 1.1fr 1.35fr 1.1fr; gap: 0.3rem }
   .controls button, .controls small { font-size: min(3.3vw, 0.85rem) }
+}
+
+/* On a small screen, only a line of title is above the game, and the type gives way to the picture. */
+@media (width < 56rem) and (height < 29rem), (width < 36rem) and (height < 37rem) {
+  main { grid-template-areas: "header" "stage" "introduction" "side"; gap: 0; padding-top: 0 }
+  main > header { display: contents }
+  main > header p { grid-area: introduction; margin-top: 1rem }
+  h1 { margin: 0; font-size: 1.15rem; line-height: 2.25rem }
+  .question { height: 2.25rem }
+  .stage { height: max(100svh - 2.5rem, 20rem); gap: 0.25rem }
+  .gauges { margin-bottom: 0.15rem; font-size: 0.9rem }
+  .gauges, .gauges b { line-height: 1 }
+  .captions { height: 2.5rem }
+  .caption, .caption small { font-size: min(4vw, 0.88rem); line-height: 1.15 }
+  .thought { font-size: min(4.4vw, 1rem); line-height: 1.15 }
+  .controls button { height: 2.75rem }
+
+  @media (width < 36rem) {
+    .stage { min-height: 27.5rem }
+    .captions { height: 3.1rem }
+  }
 }
 
 .touch { display: none }

@@ -73,7 +73,8 @@ test "only a fresh Enter presses Abandon, and Space still raises the rump" {
 
 test "the question is in view, moves nothing, and covers neither a rock nor the game" {
   set_time_limit(120s)
-  (width, height) = each((1280, 720), (896, 600), (576, 360), (576, 464), (390, 844), (320, 480))
+  (width, height) =
+    each((1280, 720), (896, 600), (576, 360), (576, 464), (390, 844), (575, 591), (320, 480))
   tab = play_one_cube(width: width, height: height)
 
   // This scrolls down, which brings the rocks nearest to the question.
@@ -87,7 +88,7 @@ test "the question is in view, moves nothing, and covers neither a rock nor the 
   tab.click("Look")
   tab.scroll_by(css("html"), 0.0, -2000.0)
   expect tab.name_of(css("canvas")) == "The wombat faces The Loaf, and sees 1 cube."
-  expect is_on_screen(tab, css(".question"), width, height)
+  expect is_on_screen(tab, css(".question, .stage"), width, height)
   expect not tab.bounding_box(css(".question")).overlaps(tab.bounding_box(css(".stage")))
 }
 
