@@ -28,7 +28,11 @@ watch(pen, "stroke", (context, [{ outline }]) => {
   const edges = [...windows, [{ x: 0, y: 0 }, { x: context.canvas.width, y: context.canvas.height }]]
   const is_inside = points.splice(0).every(({ x, y }) =>
     edges.every(([from, to]) => from.x <= x && x <= to.x && from.y <= y && y <= to.y))
-  sheet.wombats.push({ is_whole: is_inside && context.globalAlpha == 1, length: 140 * scale })
+  sheet.wombats.push({
+    is_whole: is_inside && context.globalAlpha == 1,
+    is_behind_cubes: sheet.cubes.length == 0,
+    length: 140 * scale,
+  })
 })
 
 async function shuffle(key) {
@@ -39,22 +43,52 @@ async function shuffle(key) {
   return structuredClone({ ...sheet, width, height, believed })
 }
 
-window.record = async rock => {
-  await begin();
-  [...document.querySelectorAll("button")].find(button => button.textContent == rock).click()
-  for (let cube = 0; cube < 17; cube++) {
-    await hold("Space", 2000)
-    await pass(1000)
+// Each walk begins as a cube is let go, while the rump is still on its way down.
+window.record = async ({ rock, walks }) => {
+  await begin()
+  const buttons = [...document.querySelectorAll("button")], frames = []
+  buttons.find(button => button.textContent.startsWith(rock)).click()
+  for (let cube = 0; ; cube++) {
+    await hold("Space", 1500 + 100 * Math.ceil(cube / 3))
+    const [key, steps] = walks[cube % walks.length]
+    for (let step = 0; step < steps; step++) {
+      const frame = await shuffle(key)
+      if (document.querySelector(".clock b").textContent == "5:00 am") return frames
+      frames.push(frame)
+    }
   }
-  return [await shuffle("ArrowRight")]
 }
 """
+
+# One goes to each end of the wombat's range, and the other leaves time for the tallest pile.
+TO_AND_FRO = [("ArrowRight", 28), ("ArrowLeft", 18)]
+HARDLY = [("ArrowLeft", 2)]
+
+NIGHTS = [
+    ("The Hubris", (1280, 720), TO_AND_FRO),
+    ("The Loaf", (320, 480), TO_AND_FRO),
+    ("The Thumb", (390, 844), HARDLY),
+    ("The Heap", (576, 360), HARDLY),
+]
+
+
+def check(frame):
+    assert any(each["is_whole"] and each["length"] > 40 for each in frame["wombats"]), frame
+
+    # The pile, the outline and the sign are printed last, and no smaller than 350 by 410 mm allows.
+    assert all(each["is_behind_cubes"] for each in frame["wombats"]), frame
+    least_scale = 0.999 * min(frame["width"] / 350, frame["height"] / 410)
+    for cube in frame["cubes"]:
+        assert cube["ink"] == "pink" and cube["scale"] > least_scale, frame
 
 
 def main():
     with open_studio(FOLLOWER) as record:
-        [frame] = record("The Hubris", (1280, 720))
-        assert frame["believed"] == 17 and any(each["is_whole"] for each in frame["wombats"]), frame
+        for rock, size, walks in NIGHTS:
+            frames = record({"rock": rock, "walks": walks}, size)
+            assert {frame["believed"] for frame in frames} >= set(range(1, 21)), rock
+            for frame in frames:
+                check(frame)
 
 
 main()
