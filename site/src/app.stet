@@ -15,7 +15,9 @@ with Speaker = WebAudio {}
 claim before WebAudio.play(_, _) { WebAudio.wake called }
 
 // Nothing but Abandon replaces a night that has cubes to lose.
-claim before game.begin(_) { Night.is_at_stake returned false or question.means_abandon returned true }
+claim before game.begin(_) {
+  Night.is_at_stake returned false or question.means_abandon returned true
+}
 
 view Page() {
   <main

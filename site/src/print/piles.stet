@@ -39,7 +39,9 @@ fn may_overlap(a: Cube, b: Cube) -> Bool {
   max((a.x - b.x).abs(), (a.height - b.height).abs()) < reach(a) + reach(b)
 }
 
-fn reach(cube: Cube) -> F64 { F64(half_cube) * (cube.angle.sin().abs() + cube.angle.cos().abs()) }
+fn reach(cube: Cube) -> F64 {
+  F64(half_cube) * (cube.angle.sin().abs() + cube.angle.cos().abs())
+}
 
 fn cutout(cube: Cube) -> Path2D {
   (sin, cos) = (cube.angle.sin(), cube.angle.cos())

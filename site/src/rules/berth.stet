@@ -2,8 +2,8 @@
 // of the wombat's feet and the inspector's.
 import ./pile { cube_size, half_cube }
 
-// `gap` is from the rock's foot to the cube's middle, and `nearness` is how far toward the viewer it
-// lies. Both are in millimetres, and `tilt` is in radians.
+// `gap` is from the rock's foot to the cube's middle, and `nearness` is how far toward the viewer
+// it lies. Both are in millimetres, and `tilt` is in radians.
 pub data Berth { gap: Int, nearness: Int, tilt: F64 }
 
 const berths = [
@@ -33,6 +33,7 @@ pub fn berth_after(earlier: Size) -> Berth {
 // The first twelve are side by side, or one behind another by nearly a cube.
 pub proof fn twelve_lie_apart(first: Size, second: Size) {
   require first < second < 12
+
   spec a = berth_after(first)
   spec b = berth_after(second)
   claim (a.gap - b.gap).abs() >= cube_size + 4 or (a.nearness - b.nearness).abs() >= cube_size - 2
