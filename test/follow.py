@@ -2,11 +2,12 @@
 """Builds tall pink piles in the built page, and follows the wombat as it shuffles beneath them."""
 from studio import open_studio
 
-# A wombat is printed as four sets of claws, and then a body. It's whole if those, and a box round
-# the body from whiskers to rump and from ears to belly, have full ink and aren't cut off.
+# A wombat is printed as four sets of claws, and then a body. It's whole if those, and the body's
+# whiskers, nose, ears, back, rump and belly, have full ink and aren't cut off.
 FOLLOWER = """
 const inks = { "#155fc7": "blue", "#ff4f9a": "pink" }
 const pen = CanvasRenderingContext2D.prototype
+const extremes = [[-132, -23], [-128, -46], [-107, -79], [-30, -83], [19, -60], [19, -30], [-40, -9]]
 let sheet = { wombats: [], cubes: [] }, points = [], windows = [], saved = []
 
 window.Path2D = class extends Path2D {
@@ -24,7 +25,7 @@ watch(pen, "stroke", (context, [{ outline }]) => {
   if (ink && outline.startsWith("M-7-9.4H7")) sheet.cubes.push({ ink, scale })
   if (ink == "blue" && outline.startsWith("M-10-3l-5 3")) points.push(on_sheet(context, 0, 1))
   if (ink != "blue" || !outline.startsWith("M-124-44")) return
-  for (const x of [-132, 19]) for (const y of [-83, -9]) points.push(on_sheet(context, x, y))
+  for (const [x, y] of extremes) points.push(on_sheet(context, x, y))
   const edges = [...windows, [{ x: 0, y: 0 }, { x: context.canvas.width, y: context.canvas.height }]]
   const is_inside = points.splice(0).every(({ x, y }) =>
     edges.every(([from, to]) => from.x <= x && x <= to.x && from.y <= y && y <= to.y))

@@ -45,6 +45,13 @@ pub fn Press.faded(self, strength: F64, draw: fn()) {
   @pen.restore()
 }
 
+pub fn Press.inside(self, shape: Path2D, draw: fn()) {
+  @pen.save()
+  @pen.clip(shape)
+  draw()
+  @pen.restore()
+}
+
 // Nothing that `draw` prints falls inside any of the shapes.
 pub fn Press.outside(self, shapes: [Path2D], draw: fn()) {
   @pen.save()

@@ -3,6 +3,7 @@ import browser
 import ../rules/night { Night }
 import ./camera { Camera }
 import ./impression
+import ./inset { draw_inset }
 import ./inspector_figure { draw_inspection }
 import ./lettering { draw_noise }
 import ./piles { draw_aim, draw_piles }
@@ -15,6 +16,7 @@ pub fn draw_scene(press: Press, night: Night, camera: Camera) {
   hour = impression.hour(night)
   drift = impression.drift(night)
   bend = night.world.breeze() / 30.0
+  (mood, facing) = (impression.mood(night), impression.facing(night))
   press.run(() => {
     press.pen.scale(frame.scale, frame.scale)
     press.pen.translate(-frame.left, -frame.top)
@@ -23,7 +25,15 @@ pub fn draw_scene(press: Press, night: Night, camera: Camera) {
     scenery.draw_wind(press, frame, night.world.air_travel, bend)
     scenery.draw_bush(press, frame, drift, bend)
     scenery.draw_rock(press, night.world.rock)
-    draw_wombat(press, night.wombat, impression.mood(night), impression.facing(night), drift)
+    draw_wombat(press, night.wombat, mood, facing, drift)
+
+    // The inset has no cubes to give away, and goes under everything that the player aims by.
+    draw_inset(press, frame, patch => {
+      scenery.draw_bush(press, patch, drift, bend)
+      scenery.draw_rock(press, night.world.rock)
+      draw_wombat(press, night.wombat.on_tiptoe(), mood, facing, drift)
+    })
+
     if night.is_over() { draw_inspection(press, night) }
     draw_piles(press, night)
     draw_aim(press, night)

@@ -42,6 +42,9 @@ pub fn Wombat.rump_x(self) -> F64 {
 
 pub fn Wombat.rump_height(self) -> F64 { @full_height * ease(@lift, to: 0.85) }
 
+// The same wombat for a small picture, in which it rises only a little and doesn't lean back.
+pub fn Wombat.on_tiptoe(self) -> Wombat { Wombat { ..self, lift: 0.45 * @lift, full_height: 40.0 } }
+
 // Two rhythms are mixed, so that one swing doesn't end where the last one did.
 fn Wombat.sway_at(self, seconds: F64) -> F64 {
   width = (9.0 + @full_height / 22.0) * (1.0 + @strain)
