@@ -30,8 +30,8 @@ fn ink_plate(press: Press, plate: [Cube], ink: Ink) {
   cubes = plate.sorted_by(cube => cube.is_lying)
   for i, cube in cubes {
     if cube.strength == 0.0 { continue }
-    covers = cubes[i + 1..].filter(other => may_overlap(cube, other))
-    press.outside(covers.map(cutout), () => ink_cube(press, cube, ink))
+    covers = cubes[i + 1..].filter(other => may_overlap(cube, other)).map(cutout)
+    press.outside(covers, cube.x, -cube.height, reach(cube) + 3.0, () => ink_cube(press, cube, ink))
   }
 }
 

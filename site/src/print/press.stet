@@ -52,11 +52,12 @@ pub fn Press.inside(self, shape: Path2D, draw: fn()) {
   @pen.restore()
 }
 
-// Nothing that `draw` prints falls inside any of the shapes.
-pub fn Press.outside(self, shapes: [Path2D], draw: fn()) {
+// Nothing that `draw` prints falls inside any of the shapes. It has to keep within `reach` of `x`
+// and `y`, and the smaller that is, the less each shape costs.
+pub fn Press.outside(self, shapes: [Path2D], x: F64, y: F64, reach: F64, draw: fn()) {
   @pen.save()
   for shape in shapes {
-    rest = box(-5000.0, -5000.0, 10_000.0, 10_000.0)
+    rest = box(x - reach, y - reach, 2.0 * reach, 2.0 * reach)
     rest.add_path(shape)
     @pen.clip(rest, :evenodd)
   }
