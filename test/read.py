@@ -23,7 +23,8 @@ window.Path2D = class extends Path2D {
 }
 for (const name of ["moveTo", "lineTo", "quadraticCurveTo", "rect", "ellipse"])
   watch(Path2D.prototype, name, (path, args) => path.calls += name + args)
-watch(Path2D.prototype, "addPath", (path, [shape, move]) => path.placed = shape.calls + place(move))
+watch(Path2D.prototype, "addPath", (path, [shape, move = new DOMMatrix()]) =>
+  path.placed = shape.calls + place(move))
 watch(pen, "createPattern", (tile, _, screen) => screen.color = tile.fillStyle)
 watch(pen, "fillText", (_, [words]) => sheet.words.push(words))
 for (const name of ["fill", "stroke"])
