@@ -35,16 +35,28 @@ pub fn inspect(night: Night) -> Report {
 pub fn Report.remark(self) -> Text {
   if @standing + @fallen == 0 { return "The rock has been left in excellent condition." }
   if @standing == 0 { return "The ground has been thoroughly covered." }
+
+  is_leaning = @lean.abs() >= 9
   if @standing >= 18 {
-    return "I was obliged to tilt my head. I shall be claiming for it."
+    return remark_on_tall_pile(@standing >= 24, is_leaning, @looks)
   }
 
   if @believed >= 2 * @standing + 3 { return "Most of the work appears to be conceptual." }
   if @looks >= 6 { return "Applicant is reminded which end does the work." }
   if @fallen > @standing { return "More of a patio, really." }
-  if @lean.abs() >= 9 { return "Nobody is to breathe near it." }
+  if is_leaning { return "Nobody is to breathe near it." }
   if @standing >= 8 and @looks == 0 { return "Never looked once. I suspect a mirror." }
   if @standing >= 8 { return "I have seen taller. I would rather not say where." }
   if @standing == 1 { return "A pile, in the legal sense." }
   "Would be noticed by a short passer-by."
+}
+
+table remark_on_tall_pile(is_towering: Bool, is_leaning: Bool, looks: Int) -> Str {
+  true  | true  | _     => "I have measured it from a safe distance."
+  true  | false | 0     => "All that, and not one glance. There is no form for this."
+  true  | false | _     => "It will need a lamp on top, for the owls."
+  false | true  | _     => "Tall, and evidently on its way somewhere."
+  false | false | 0     => "Applicant really ought to see it some time."
+  false | false | 1..=3 => "I was obliged to tilt my head. I shall be claiming for it."
+  false | false | _     => "Tall, but it appears to have been inspected already."
 }

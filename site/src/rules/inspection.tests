@@ -18,3 +18,18 @@ test "the remark suits the night" {
   expect Report { ..tidy, fallen: 9, believed: 17 }.remark() == "More of a patio, really."
   expect Report { ..tidy, fallen: 11, believed: 19 }.remark().ends_with("conceptual.")
 }
+
+test "a pile of 18 or more is remarked on by its height, its looks and its lean" {
+  tall = Report { height: 360, standing: 18, believed: 18, fallen: 0, lean: 8, looks: 1 }
+  expect Report { ..tall, standing: 17 }.remark().starts_with("I have seen taller.")
+  expect tall.remark().starts_with("I was obliged to tilt my head.")
+  expect Report { ..tall, standing: 23, believed: 23, looks: 3 }.remark() == tall.remark()
+  expect Report { ..tall, looks: 0 }.remark().ends_with("ought to see it some time.")
+  expect Report { ..tall, looks: 4 }.remark().ends_with("inspected already.")
+  expect Report { ..tall, lean: -9 }.remark().ends_with("on its way somewhere.")
+
+  towering = Report { ..tall, height: 480, standing: 24, believed: 24 }
+  expect towering.remark().ends_with("for the owls.")
+  expect Report { ..towering, looks: 0 }.remark().ends_with("no form for this.")
+  expect Report { ..towering, lean: 9 }.remark().ends_with("from a safe distance.")
+}
