@@ -42,6 +42,11 @@ function watch(owner, name, note) {
   }
 }
 
+// A script that reads no pixels is much quicker if none are painted.
+function run_dry() {
+  for (const name of ["fill", "stroke"]) CanvasRenderingContext2D.prototype[name] = () => {}
+}
+
 async function begin() {
   while (!waiting.length || !document.querySelector("canvas")) await settle()
   await pass(300)

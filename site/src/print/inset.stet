@@ -1,24 +1,35 @@
 // A small picture of the wombat, for when the camera has climbed too high to see its feet.
 import browser
 import ../rules/motion { ease }
+import ../rules/night { Night }
+import ../rules/pile { half_cube }
 import ./camera { Frame }
 import ./press { Press, box }
 
 // The ground that the wombat shuffles over.
-const patch = Frame { left: -256.0, top: -118.0, width: 240.0, height: 126.0, scale: 1.0 }
+const ground = Frame { left: -256.0, top: -118.0, width: 240.0, height: 126.0, scale: 1.0 }
+
+// The wombat needs this much of it, and has its middle this far from its stance.
+const narrowest = 166.0
+const middle = -125.0
 
 const margin = 7.0
 
-// The outline and the pile are always to the right of this.
-const furthest_right = -80.0
+// It sits at the bottom right, with the pile between it and the wombat, and has all its ink before
+// the frame's edge gets to the feet. Where there's little room, it follows the wombat, and keeps
+// above the rock.
+pub fn draw_inset(press: Press, frame: Frame, night: Night, draw: fn(Frame)) {
+  (right, bottom) = (frame.left + frame.width - margin, frame.top + frame.height)
+  room = right - F64(max(night.last_belief().cubes.max() else 0, 0) + half_cube) - margin
+  patch = patch_round(night.wombat.stance + middle, room.clamp(narrowest, ground.width))
+  scale = min(room / patch.width, 1.0)
+  left = right - scale * patch.width
 
-// It sits in the bottom left corner, and has all its ink before the frame's edge gets to the feet.
-pub fn draw_inset(press: Press, frame: Frame, draw: fn(Frame)) {
-  bottom = frame.top + frame.height
-  scale = min((furthest_right - frame.left - margin) / patch.width, 1.0)
+  rock = night.world.rock
+  floor = max(-bottom, rock.height * (1.0 - ease(left, from: rock.foot, to: rock.foot + margin)))
   border = box(patch.left, patch.top, patch.width, patch.height)
   press.faded(1.0 - ease(bottom, from: 4.0, to: 10.0), () => {
-    press.at(frame.left + margin, bottom - margin - scale * patch.height, () => {
+    press.at(left, -floor - margin - scale * patch.height, () => {
       press.pen.scale(scale, scale)
       press.pen.translate(-patch.left, -patch.top)
       press.knock_out(border, margin: 4.0)
@@ -26,4 +37,9 @@ pub fn draw_inset(press: Press, frame: Frame, draw: fn(Frame)) {
       press.line(border, :blue, 1.6)
     })
   })
+}
+
+fn patch_round(x: F64, width: F64) -> Frame {
+  left = (x - width / 2.0).clamp(ground.left, ground.left + (ground.width - width))
+  Frame { ..ground, left, width }
 }

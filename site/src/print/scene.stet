@@ -28,7 +28,7 @@ pub fn draw_scene(press: Press, night: Night, camera: Camera) {
     draw_wombat(press, night.wombat, mood, facing, drift)
 
     // The inset has no cubes to give away, and goes under everything that the player aims by.
-    draw_inset(press, frame, patch => {
+    draw_inset(press, frame, night, patch => {
       scenery.draw_bush(press, patch, drift, bend)
       scenery.draw_rock(press, night.world.rock)
       draw_wombat(press, night.wombat.on_tiptoe(), mood, facing, drift)
