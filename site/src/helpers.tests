@@ -21,6 +21,20 @@ pub fn drop_cube(tab: BrowserTab, shuffle: Duration = 0s) {
   wait(1s)
 }
 
+// Without a shuffle, each cube goes wide to the left.
+pub fn miss(tab: BrowserTab, count: Int) {
+  for _ in 0..count {
+    hold(tab, "space", 2s)
+    wait(1s)
+  }
+}
+
+pub fn miss_and_look_at_once(tab: BrowserTab) {
+  hold(tab, "space", 3s)
+  tab.press("l")
+  wait(3s)
+}
+
 pub fn wait_for_dawn(tab: BrowserTab) {
   tab.set_frame_rate(4)
   expect becomes_true(97s, () => tab.texts(css(".clock b")) == ["5:00 am"])

@@ -2,7 +2,7 @@
 import ./game
 import ./narration { describe_breeze, thought, time_of_night }
 import ./rules/hearing { aftermath, caption }
-import ./rules/inspection { verdict }
+import ./rules/inspection { shows_tally, verdict }
 import ./rules/night { night_ms }
 
 pub view Gauges() {
@@ -39,5 +39,9 @@ pub view Captions() {
       }
     </p>
     <p class="thought">"“{thought(game.night, game.let_go_early)}”"</p>
+    // The tally is printed in the picture, where a screen reader can't get at it.
+    <p class="tally sr-only" aria-live="polite" aria-atomic="true">
+      if shows_tally(game.night) { {game.night.tally.totals()} }
+    </p>
   </div>
 }

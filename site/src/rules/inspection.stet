@@ -10,6 +10,10 @@ pub const arrived_ms = 1900
 pub const measured_ms = 3000
 pub const verdict_ms = 3900
 
+pub fn shows_tally(night: Night) -> Bool {
+  not night.tally.marks.is_empty() and night.morning_ms < verdict_ms
+}
+
 // `height` is in millimetres. So is `lean`, which is how far right of the rock's middle the top is.
 pub data Report { height: Int, standing: Int, believed: Int, fallen: Int, lean: Int, looks: Int }
 

@@ -2,6 +2,7 @@
 import ./motion { step_ms }
 import ./pile { Landing, Side, top_of }
 import ./rock { Rock }
+import ./tally { Tally, mark_of }
 import ./wombat { Wombat }
 import ./world { World, summit }
 
@@ -47,6 +48,7 @@ pub type Night {
   pub readonly looks: Int = 0,
   pub readonly last_landing: Landing? = none,
   pub readonly ms_since_landing: Int = 0,
+  pub readonly tally: Tally = Tally {},
 }
   // Whenever the wombat faces the pile, what it believes is what's there.
   claim if @gaze is :looking(_) {
@@ -71,6 +73,7 @@ pub type Night {
 
 pub fn Night.new(rock: Rock, weather_seconds: F64 = 0.0) -> Night {
   claim result.world.rock == rock and result.world.landed == 0 and result.elapsed_ms == 0
+  claim result.tally.marks.is_empty()
 
   Night { world: World(rock, weather_seconds) }
 }
@@ -95,7 +98,7 @@ pub fn Night.last_belief(self) -> read Memory {
 
 pub fn Night.look(edit self) {
   // Looking changes nothing that's real.
-  claim identical(@world, old @world)
+  claim identical(@world, old @world) and @tally == old @tally
   claim @is_at_stake() == (old @is_at_stake() and not @is_over())
 
   // It's allowed whenever the wombat's back is turned before dawn. It puts the memory right, and
@@ -142,6 +145,7 @@ pub fn Night.release(edit self) -> Bool {
   // It's no way to get a look, to end one, or to move the clock.
   claim @gaze == old @gaze and @ms_since_turn == old @ms_since_turn
   claim @elapsed_ms == old @elapsed_ms and @looks == old @looks
+  claim @tally == old @tally
 
   if @is_dawn() or not @wombat.is_ready() or @world.falling is not none {
     @wombat.lower()
@@ -172,6 +176,15 @@ pub fn Night.step(edit self, intent: Intent) -> Landing? {
 
   claim @last_landing == if result is none { old @last_landing } else { result }
 
+  // The tally hears every landing and nothing else, and empties just as the wombat turns away.
+  claim if old @is_looking() and not @is_looking() {
+    @tally.marks.is_empty()
+  } else if result is some(heard) {
+    @tally.marks == old @tally.marks + [mark_of(heard)]
+  } else {
+    @tally == old @tally
+  }
+
   // A look can't be cut short, so the pink plate always has time to get back into register.
   claim if old @is_looking() and old @ms_since_turn + step_ms < stare_ms { @is_looking() }
   claim @ms_since_turn
@@ -191,9 +204,10 @@ pub fn Night.step(edit self, intent: Intent) -> Landing? {
 
   landing = @world.step()
   @ms_since_landing += step_ms
-  if landing is not none {
+  if landing is some(heard) {
     @last_landing = landing
     @ms_since_landing = 0
+    @tally.marks.push(mark_of(heard))
     match @gaze {
       :away => @memory = @memory.with_perfect_cube()
       :looking(illusion) => {
@@ -220,6 +234,7 @@ fn Night.act(edit self, intent: Intent) {
   if @is_looking() and @ms_since_turn >= stare_ms and intent != Intent {} {
     @gaze = :away
     @ms_since_turn = 0
+    @tally = Tally {}
   }
 
   if not @is_looking() { @elapsed_ms = min(@elapsed_ms + step_ms, night_ms) }
