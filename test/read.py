@@ -40,6 +40,7 @@ async function read() {
     words: [...sheet.words],
     pink_alone: sheet.pink.filter(shape => !sheet.blue.includes(shape)).length,
     caption: document.querySelector(".caption").textContent,
+    totals: document.querySelector(".tally").textContent,
   }
 }
 
@@ -70,9 +71,11 @@ def main():
     with open_studio(READER) as record:
         for rock in ROCKS:
             night = record({"rock": rock, "until_verdict": rock == "The Loaf"})
+            marks = []
             for landing in night["landings"]:
                 noise = landing["caption"].split(": ")[1].split(",")[0]
-                assert landing["words"] == [noise], (rock, landing)
+                marks.append(noise)
+                assert landing["words"] == [*marks, landing["totals"], noise], (rock, landing)
             assert night["turned"]["pink_alone"] > ALWAYS_PINK, (rock, night)
             assert night["corrected"]["pink_alone"] == ALWAYS_PINK, (rock, night)
             if rock == "The Loaf":

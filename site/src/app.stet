@@ -56,5 +56,10 @@ view Legend() {
     <li>
       <b>"Listen."</b>" The note falls if a cube errs to the left, and rises if to the right."
     </li>
+    <li>
+      <b>"The tally"</b>" in the sky is what's been heard since the wombat turned away. "
+      "The last six noises point the way they erred, and dark ones had thuds. "
+      "A plus means “a great many”."
+    </li>
   </ul>
 }

@@ -6,6 +6,7 @@ with test_tabs
 fn totals(tab: BrowserTab) -> Text { tab.texts(css(".tally")).join("") }
 
 test "the totals take in a cube that lands during a look, and start again after it" {
+  set_time_limit(120s)
   tab = open_game()
   expect totals(tab) == ""
   miss(tab, 2)

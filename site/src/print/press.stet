@@ -92,10 +92,11 @@ pub fn Press.line(self, shape: Path2D, ink: Ink, width: F64) {
   @stroke(shape, ink.color, width)
 }
 
-// The words are centred on the pen's position, and squeezed if they're wider than `room`.
-pub fn Press.letter(self, words: Str, ink: Ink, size: F64, room: F64) {
-  @pen.global_composite_operation = :multiply
-  @pen.fill_style = ink.color
+// The words are centred on the pen's position, and squeezed if they're wider than `room`. With no
+// ink, they're left as bare paper.
+pub fn Press.letter(self, words: Str, ink: Ink?, size: F64, room: F64) {
+  @pen.global_composite_operation = if ink is none { :source_over } else { :multiply }
+  @pen.fill_style = ink?.color else paper
   @pen.font = "bold {size}px {typeface}"
   @pen.text_align = :center
   @pen.fill_text(words, 0, 0.34 * size, max_width: room)

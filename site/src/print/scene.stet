@@ -1,5 +1,6 @@
 // Prints the whole picture, from the back to the front.
 import browser
+import ../rules/inspection { shows_tally }
 import ../rules/night { Night }
 import ./camera { Camera }
 import ./impression
@@ -9,6 +10,7 @@ import ./lettering { draw_noise }
 import ./piles { draw_aim, draw_piles }
 import ./press { Press }
 import ./scenery
+import ./tally_marks { draw_tally }
 import ./wombat_figure { draw_wombat }
 
 pub fn draw_scene(press: Press, night: Night, camera: Camera) {
@@ -24,6 +26,9 @@ pub fn draw_scene(press: Press, night: Night, camera: Camera) {
     scenery.draw_moons(press, frame, hour, impression.remembered_hour(night))
     scenery.draw_wind(press, frame, night.world.air_travel, bend)
     scenery.draw_bush(press, frame, drift, bend)
+
+    // Whatever is printed from here on passes in front of the tally.
+    if shows_tally(night) { draw_tally(press, night.tally) }
     scenery.draw_rock(press, night.world.rock)
     draw_wombat(press, night.wombat, mood, facing, drift)
 
