@@ -1,4 +1,5 @@
 // One night's work: the world, the wombat, and what the wombat believes about the world.
+import ./history { Cause, Event }
 import ./motion { step_ms }
 import ./pile { Landing, Side, top_of }
 import ./rock { Rock }
@@ -49,6 +50,7 @@ pub type Night {
   pub readonly last_landing: Landing? = none,
   pub readonly ms_since_landing: Int = 0,
   pub readonly tally: Tally = Tally {},
+  pub readonly history: List<Event> = [],
 }
   // Whenever the wombat faces the pile, what it believes is what's there.
   claim if @gaze is :looking(_) {
@@ -70,10 +72,16 @@ pub type Night {
   claim if @wombat.is_raising { @gaze is :away }
   // The inspector waits for dawn, and for the last cube to land.
   claim if @morning_ms != 0 { @elapsed_ms == night_ms and @world.falling is none }
+  // The history has every landing and every paid look once, and neither pile has changed since.
+  claim @history.count(event => event.cause is :look) == @looks
+  claim @history.size == @world.landed + @looks
+  claim if @history.last() is some(event) {
+    event.pile.cubes == @world.pile.cubes and event.believed == @memory.cubes
+  }
 
 pub fn Night.new(rock: Rock, weather_seconds: F64 = 0.0) -> Night {
   claim result.world.rock == rock and result.world.landed == 0 and result.elapsed_ms == 0
-  claim result.tally.marks.is_empty()
+  claim result.tally.marks.is_empty() and result.history.is_empty()
 
   Night { world: World(rock, weather_seconds) }
 }
@@ -114,13 +122,32 @@ pub fn Night.look(edit self) {
     identical(self, old self)
   }
 
+  // It's kept for the inquest, with the time before its cost.
+  claim if old @can_look() { records(self, old @history, :look, old @elapsed_ms) }
+
   if not @can_look() { return }
+  turned_ms = @elapsed_ms
   @looks += 1
   @elapsed_ms = min(@elapsed_ms + look_cost_ms, night_ms)
   @gaze = :looking(@memory)
   @memory = sight_of(@world, @elapsed_ms)
   @ms_since_turn = 0
   @wombat.lower()
+  @history.push(event_of(:look, turned_ms, @world, @memory))
+}
+
+fn event_of(cause: Cause, elapsed_ms: Int, world: World, memory: Memory) -> Event {
+  Event { cause, elapsed_ms, pile: world.pile, believed: memory.cubes }
+}
+
+// Whether the history is `earlier` and then one event, which has both piles as they now are.
+spec fn records(night: Night, earlier: [Event], cause: Cause, elapsed_ms: Int) -> Bool {
+  night.history.last() is some(event)
+    and night.history == earlier + [event]
+    and event.cause == cause
+    and event.elapsed_ms == elapsed_ms
+    and event.pile == night.world.pile
+    and event.believed == night.memory.cubes
 }
 
 // Lowers the rump, and drops a cube if it was all the way up. Returns whether one was dropped.
@@ -145,7 +172,7 @@ pub fn Night.release(edit self) -> Bool {
   // It's no way to get a look, to end one, or to move the clock.
   claim @gaze == old @gaze and @ms_since_turn == old @ms_since_turn
   claim @elapsed_ms == old @elapsed_ms and @looks == old @looks
-  claim @tally == old @tally
+  claim @tally == old @tally and @history == old @history
 
   if @is_dawn() or not @wombat.is_ready() or @world.falling is not none {
     @wombat.lower()
@@ -175,6 +202,13 @@ pub fn Night.step(edit self, intent: Intent) -> Landing? {
   }
 
   claim @last_landing == if result is none { old @last_landing } else { result }
+
+  // Each landing is kept for the inquest, and nothing that's been kept ever changes.
+  claim if result is some(heard) {
+    records(self, old @history, :landing(@world.landed, heard), old @elapsed_ms)
+  } else {
+    @history == old @history
+  }
 
   // The tally hears every landing and nothing else, and empties just as the wombat turns away.
   claim if old @is_looking() and not @is_looking() {
@@ -215,6 +249,8 @@ pub fn Night.step(edit self, intent: Intent) -> Landing? {
         @memory = sight_of(@world, @elapsed_ms)
       }
     }
+
+    @history.push(event_of(:landing(@world.landed, heard), @elapsed_ms, @world, @memory))
   }
 
   if @is_over() { @morning_ms += step_ms }
