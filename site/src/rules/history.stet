@@ -1,5 +1,6 @@
 // The night's landings and looks, which are kept for the inquest.
-import ./pile { Landing, Pile }
+import ./joint { Joint, joint_at, weakest_joint }
+import ./pile { Landing, Pile, Spill }
 
 // `cube` counts from 1 at dusk.
 pub type Cause = look | landing(cube: Int, landing: Landing)
@@ -7,8 +8,16 @@ pub type Cause = look | landing(cube: Int, landing: Landing)
 // Both piles are as they were just after the event. A look's time is before its cost.
 pub data Event { cause: Cause, elapsed_ms: Int, pile: Pile, believed: List<Int> }
 
-pub fn Event.cubes_lost(self) -> Int {
-  if @cause is :landing(_, landing) { landing.cubes_lost() } else { 0 }
+pub fn Event.spill(self) -> Spill? {
+  if @cause is :landing(_, landing) { landing.spill } else { none }
+}
+
+pub fn Event.cubes_lost(self) -> Int { @spill()?.cubes.size else 0 }
+
+// The joint that gave way, or else the one that came nearest.
+pub fn Event.marked_joint(self) -> Joint? {
+  spill = @spill() else return weakest_joint(@pile)
+  joint_at(@pile.cubes + spill.cubes, @pile.crown, @pile.cubes.size)
 }
 
 // The position of the landing that lost the most cubes, or the earliest such.
