@@ -78,6 +78,7 @@ canvas {
 .gauges b { font: 700 0.95rem var(--font-heading) }
 .believed { min-width: 9rem; color: var(--pink-text) }
 .breeze { min-width: 8rem }
+.standing { min-width: 9rem }
 
 .clock {
   display: flex;
@@ -114,6 +115,8 @@ progress::-moz-progress-bar { border-radius: 0; background: var(--blue) }
 .caption { color: var(--blue); font: 700 1.15rem / 1.3 var(--font-heading) }
 .caption small { color: inherit; font: 400 1rem var(--font-sans) }
 .thought { color: var(--pink-text); font-size: 1.2rem; font-style: italic }
+.findings { display: flex; justify-content: center; gap: 0.8em; font-size: 1.2rem; white-space: nowrap }
+.findings b { color: var(--blue) }
 
 aside {
   grid-area: side;
@@ -176,7 +179,7 @@ button[aria-pressed="true"] { background: var(--pale-pink); color: var(--overpri
 
 .controls .hold-raise[aria-pressed="false"],
 .question button:first-of-type,
-.choices button:first-child { background: var(--blue); color: var(--paper) }
+.choices .again { background: var(--blue); color: var(--paper) }
 
 .controls.choices { grid-template-columns: none; grid-auto-flow: column; grid-auto-columns: 1fr }
 
@@ -281,12 +284,13 @@ main:has(.question) > header { opacity: 0 }
   .stage { min-height: 30rem }
   .gauges { flex-wrap: wrap; justify-content: space-between; font-size: 0.95rem }
   .gauges b { font-size: 0.85rem }
-  .believed, .breeze { min-width: 0 }
+  .believed, .breeze, .standing { min-width: 0 }
   .clock { flex-basis: 100% }
   .clock b { min-width: 4.4rem; text-align: left }
   .captions { height: 4rem }
   .caption, .caption small { font-size: 0.92rem }
   .thought { font-size: 1rem }
+  .findings { font-size: min(3.8vw, 1rem) }
   .controls { grid-template-columns: 1fr 1.1fr 1.35fr 1.1fr; gap: 0.3rem }
   .controls button, .controls small { font-size: min(3.3vw, 0.85rem) }
 }
@@ -304,6 +308,7 @@ main:has(.question) > header { opacity: 0 }
   .captions { height: 2.5rem }
   .caption, .caption small { font-size: min(4vw, 0.88rem); line-height: 1.15 }
   .thought { font-size: min(4.4vw, 1rem); line-height: 1.15 }
+  .findings { font-size: min(3.8vw, 1rem); line-height: 1.15 }
   .controls button { height: 2.75rem }
 
   @media (width < 36rem) {

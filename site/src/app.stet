@@ -1,6 +1,7 @@
 import ./audio { SoundSwitch }
 import ./controls
 import ./game
+import ./inquest
 import ./morning { Choices, ReportCard }
 import ./question { Question }
 import ./readouts { Captions, Gauges }
@@ -21,7 +22,10 @@ claim before game.begin(_) {
 
 view Page() {
   <main
-    on.keydown={controls.key_down(event)}
+    on.keydown={
+      controls.key_down(event)
+      inquest.key_down(event)
+    }
     on.keydown.escape={question.keep_stacking()}
     on.keyup={controls.key_up(event)}
   >
@@ -36,7 +40,13 @@ view Page() {
       <Gauges/>
       <Stage/>
       <Captions/>
-      if game.report is none { <controls.Buttons/> } else { <Choices/> }
+      if game.report is none {
+        <controls.Buttons/>
+      } else if inquest.is_open {
+        <inquest.Buttons/>
+      } else {
+        <Choices/>
+      }
     </div>
     <aside>
       if game.report is some(report) { <ReportCard report={report}/> } else { <Legend/> }

@@ -1,6 +1,5 @@
 import test_tabs { css, open_tab, wait }
-import ./helpers { cube_at, drop_cube, hold, is_bare_paper, is_free_of_blue, open_game }
-import ./rules/hearing { Sound }
+import ./helpers { SilentSpeaker, cube_at, drop_cube, hold, is_bare_paper, is_free_of_blue, open_game }
 
 with test_tabs
 
@@ -99,13 +98,6 @@ test "a tap drops nothing, and the wombat says why" {
   wait(1s)
   expect tab.texts(css(".believed")) == ["Believed: 0 cubes"]
   expect tab.texts(css(".thought")) == ["“Too soon. I must hold until the cube appears.”"]
-}
-
-type SilentSpeaker {}
-
-SilentSpeaker is Speaker {
-  fn wake(self) {}
-  fn play(self, _sound: Sound) {}
 }
 
 test "each landing sounds once, on its own side, unless sound is off"

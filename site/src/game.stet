@@ -1,5 +1,6 @@
 // The night that's being played, and the loop that moves it on.
 import ./audio
+import ./inquest
 import ./print/camera { camera_for }
 import ./records
 import ./rules/inspection { Report, inspect, verdict_ms }
@@ -43,6 +44,7 @@ fn begin(rock: Rock) {
   @night = new_night(rock)
   @proposed = none
   @let_go_early = false
+  inquest.forget()
 }
 
 fn new_night(rock: Rock) -> Night { Night(rock, weather_seconds: F64(Random.below(600))) }

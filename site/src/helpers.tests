@@ -1,5 +1,14 @@
 // Steps and questions that the page's tests share.
 import test_tabs { BrowserTab, TestColor, becomes_true, css, open_tab, wait }
+import ./rules/hearing { Sound }
+import ./speaker { Speaker }
+
+pub data SilentSpeaker {}
+
+pub SilentSpeaker is Speaker {
+  fn wake(self) {}
+  fn play(self, _sound: Sound) {}
+}
 
 // Ten frames a second keeps the tests quick, and every wait here is a whole number of them.
 pub fn open_game() -> BrowserTab {
@@ -19,6 +28,15 @@ pub fn drop_cube(tab: BrowserTab, shuffle: Duration = 0s) {
   hold(tab, "right", shuffle)
   hold(tab, "space", 1200ms)
   wait(1s)
+}
+
+// Each cube is how many milliseconds to shuffle backward, and then to hold Space.
+pub fn play(tab: BrowserTab, cubes: [(Int, Int)]) {
+  for (shuffle, raise) in cubes {
+    hold(tab, "right", Duration.from_ms(shuffle))
+    hold(tab, "space", Duration.from_ms(raise))
+    wait(1s)
+  }
 }
 
 // Without a shuffle, each cube goes wide to the left.

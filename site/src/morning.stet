@@ -1,6 +1,7 @@
 // What the page shows once the inspector has spoken.
 import browser
 import ./game
+import ./inquest
 import ./rules/inspection { Report, verdict }
 
 pub view ReportCard(report: Report) {
@@ -27,11 +28,32 @@ action keep_print() {
 }
 
 pub view Choices() {
-  <div class="controls choices">
-    <button autofocus on.click={game.pick(game.night.world.rock)}>"Another night"</button>
-    if game.night.world.rock.next() is some(rock) {
-      <button on.click={game.pick(rock)}>"Next rock"</button>
+  live rock = game.night.world.rock
+  live is_after_inquest = inquest.sitting == :closed
+
+  <ButtonRow>
+    <button class="again" autofocus={not @is_after_inquest} on.click={game.pick(@rock)}>
+      "Another night"
+    </button>
+    if @rock.next() is some(next) {
+      <button on.click={game.pick(next)}>"Next rock"</button>
     }
     <button on.click={keep_print()}>"Keep the print"</button>
+    if game.night.world.landed > 0 {
+      <button autofocus={@is_after_inquest} on.click={inquest.open()}>"Inquest"</button>
+    }
+  </ButtonRow>
+}
+
+// One row takes another's place at a press. So the rest of a held Enter or a double click was meant
+// for a button that has gone. Stet drops that second click, but would let it move the focus.
+pub view ButtonRow(children: view(), ...div) {
+  <div
+    class="controls choices"
+    on.mousedown={if event.click_count > 1 { event.prevent_default() }}
+    on.keydown={if event.key == "Enter" and event.repeat { event.prevent_default() }}
+    ...
+  >
+    children()
   </div>
 }

@@ -1,4 +1,6 @@
-// The words for the time of night, the breeze, and what the wombat is thinking.
+// The words for the time of night, the breeze, the wombat's thoughts and the inquest's findings.
+import ./rules/hearing { side_of }
+import ./rules/history { Event }
 import ./rules/inspection { verdict_ms }
 import ./rules/night { Night, ms_per_minute }
 
@@ -61,6 +63,25 @@ fn on_seeing(believed: [Int], real: [Int]) -> Text {
   } else {
     "Ah. I had counted {believed.size}, and I see {real.size}."
   }
+}
+
+pub fn findings(event: Event) -> List<Text> {
+  var found = List<Text>()
+  if event.cause is :landing(_, landing) {
+    found.push(match side_of(landing.error) {
+      some(side) => "{landing.error.abs()} mm {side.name}"
+      none => "0 mm"
+    })
+  }
+
+  if event.spill() is some(spill) {
+    found.push("Lost {spill.cubes.size}, to the {spill.side.name}")
+  } else if event.marked_joint() is some(joint) {
+    tenths = joint.tenths_to_spare()
+    found.push("{tenths / 10}.{tenths % 10} mm to spare")
+  }
+
+  found
 }
 
 expect time_of_night(0) == "9:00 pm" and time_of_night(35_999) == "11:50 pm"
