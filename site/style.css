@@ -115,8 +115,11 @@ progress::-moz-progress-bar { border-radius: 0; background: var(--blue) }
 .caption { color: var(--blue); font: 700 1.15rem / 1.3 var(--font-heading) }
 .caption small { color: inherit; font: 400 1rem var(--font-sans) }
 .thought { color: var(--pink-text); font-size: 1.2rem; font-style: italic }
-.findings { display: flex; justify-content: center; gap: 0.8em; font-size: 1.2rem; white-space: nowrap }
-.findings b { color: var(--blue) }
+.findings { font-size: 1.2rem }
+.findings b { margin-left: 0.6em; color: var(--blue) }
+
+/* Nobody aims during an inquest, so a long caption may take a line from the picture. */
+.captions:has(.findings) { min-height: min-content }
 
 aside {
   grid-area: side;
@@ -182,6 +185,7 @@ button[aria-pressed="true"] { background: var(--pale-pink); color: var(--overpri
 .choices .again { background: var(--blue); color: var(--paper) }
 
 .controls.choices { grid-template-columns: none; grid-auto-flow: column; grid-auto-columns: 1fr }
+.choices button { padding: 0 0.15rem; line-height: 1.1; white-space: normal }
 
 h2 {
   color: var(--blue);

@@ -6,22 +6,25 @@ from studio import open_studio
 PLAYS = {
     (4, 11, 13, 14): [(1100, 1200), (900, 1300), (300, 1400), (900, 1700)],
     (0, -6, -14, 6, 14): [(1000, 1200), (400, 1300), (300, 1400), (200, 1300), (1100, 1700)],
+    (4, 12): [(1100, 1200), (700, 1800)],
     (3, 9): [(1100, 1300), (900, 1200)],
     (5, 14): [(1300, 1300), (1700, 2000)],
 }
 MISS = (0, 2000)
+LOOK = ()
 
 SIZES = [(1280, 720), (576, 360), (320, 480)]
 
 # A sheet lists, in order, each word and each shape from the table, with where it was put in pixels.
+# Its `place` is in millimetres, and it's `solid` if it's filled with all the ink that a cube takes.
 READER = """
 const inks = { "#155fc7": "blue", "#ff4f9a": "pink", "#f7efdd": "paper" }
 const shapes = Object.entries({
   "M-15-7H21V7H-15L-22 0Z": "left", "M-21-7H15L22 0L15 7H-21Z": "right", "M-21-7H21V7H-21Z": "centre",
-  "M-7-9.4H7": "cube", "M-124-44": "wombat", "M-25-10H25": "sign",
+  "M-7-9.4H7": "cube", "M-124-44": "wombat", "M-25-10H25": "sign", "M0 7h": "plumb",
 })
 const pen = CanvasRenderingContext2D.prototype
-let sheet = []
+let sheet = [], place
 
 run_dry()
 window.Path2D = class extends Path2D {
@@ -33,8 +36,12 @@ window.Path2D = class extends Path2D {
 function note(context, kind, style, more) {
   const { a, b, e, f } = context.getTransform(), { width, height } = context.canvas
   const room = [Math.min(e, width - e), Math.min(f, height - f)], scale = Math.hypot(a, b)
-  if (kind) sheet.push({ kind, ink: inks[style], x: e, y: f, scale, room, ...more })
+  if (kind) sheet.push({ kind, ink: inks[style], x: e, y: f, scale, room, place, ...more })
 }
+watch(pen, "translate", (_, [x, down]) => place = [x, -down])
+watch(pen, "fill", (context, [{ kind }]) => {
+  if (kind && context.globalAlpha > 0.59) note(context, "solid " + kind, context.fillStyle)
+})
 watch(pen, "stroke", (context, [path]) => note(context, path.kind, context.strokeStyle))
 watch(pen, "fillText", (context, [words]) => note(context, "words", context.fillStyle, { words }))
 
@@ -44,16 +51,34 @@ async function read() {
   return [...sheet]
 }
 
-window.record = async cubes => {
+const button = label =>
+  [...document.querySelectorAll("button")].find(each => each.textContent.startsWith(label))
+const press = label => button(label).click()
+
+window.record = async ({ cubes, until_dawn = true }) => {
   await begin()
   for (const [shuffle, raise] of cubes) {
+    if (!raise) {
+      press("Look")
+      await hold("ArrowLeft", 2500)
+      continue
+    }
     await hold("ArrowRight", shuffle)
     await hold("Space", raise)
     await pass(1000)
   }
   const night = await read()
+  if (!until_dawn) return { night }
   while (!document.querySelector(".report")) await pass(100)
-  return { night, dawn: await read() }
+  const dawn = await read()
+  press("Inquest")
+  await pass(100)
+  const pages = [await read()]
+  while (button("Next").ariaDisabled != "true") {
+    press("Next")
+    pages.push(await read())
+  }
+  return { night, dawn, pages, last_error: document.querySelector(".findings b").textContent }
 }
 """
 
@@ -68,7 +93,7 @@ def is_in_view(shape, across, down):
 
 def tally_of(sheet):
     """It has to come before the wombat, the inset, the cubes and the sign, so that it hides none."""
-    end = next(at for at, each in enumerate(sheet) if each["kind"] in ["wombat", "cube", "sign"])
+    end = [each["kind"].endswith(("wombat", "cube", "sign")) for each in sheet].index(True)
     assert not find(sheet[end:], ["left", "right", "centre"]), sheet
     return sheet[:end]
 
@@ -86,24 +111,53 @@ def check_tally(sheet, expected_marks, expected_totals):
     assert is_in_view(totals, 65, 7) and totals["scale"] > 0.95, totals
 
 
+def column(places):
+    return [[x, 44 + 20 * level] for level, x in enumerate(places)]
+
+
+def check_page(sheet, blue, pink, lost, plumb):
+    """`plumb` is the line's place, and the level of the joint that it marks."""
+
+    def places(kind, ink="blue"):
+        return [each["place"] for each in find(sheet, [kind], ink)]
+
+    assert places("solid cube") == column(blue) and places("cube") == column(blue + lost), sheet
+    assert places("solid cube", "pink") == column(pink), sheet
+    [(x, height)] = places("solid plumb")
+    assert abs(x - plumb[0]) < 0.001 and height == 34 + 20 * plumb[1], sheet
+    assert all(is_in_view(each, 11, 11) for each in sheet), sheet
+
+
 def main():
     with open_studio(READER) as record:
-        seen = record(PLAYS[4, 11, 13, 14])
+        seen = record({"cubes": PLAYS[4, 11, 13, 14]})
         marks = ["Scuff right", "Scrape right", "Click right", "Click right dark"]
         check_tally(seen["night"], marks, "Left 0, right 4, thuds 4+")
         assert tally_of(seen["dawn"]) == [], seen["dawn"]
+        check_page(seen["pages"][0], [4], [0], [], (4, 0))
+        check_page(seen["pages"][1], [4, 11], [0] * 2, [], (7.5, 0))
+        check_page(seen["pages"][2], [4, 11, 13], [0] * 3, [], (28 / 3, 0))
+        check_page(seen["pages"][3], [], [0] * 4, [4, 11, 13, 14], (10.5, 0))
 
-        seen = record(PLAYS[0, -6, -14, 6, 14])
-        marks = ["Clack centre", "Scrape left", "Scrape left dark", "Scrape right", "Scrape right dark"]
-        check_tally(seen["night"], marks, "Left 2, right 2, thuds 4")
+        seen = record({"cubes": PLAYS[0, -6, -14, 6, 14]})
+        marks = ["Scrape left", "Scrape left dark", "Scrape right", "Scrape right dark"]
+        check_tally(seen["night"], ["Clack centre", *marks], "Left 2, right 2, thuds 4")
+        check_page(seen["pages"][2], [0], [0] * 3, [-6, -14], (-10, 1))
 
-        seen, other = record(PLAYS[3, 9]), record(PLAYS[5, 14])
-        check_tally(seen["night"], ["Scuff right", "Scrape right"], "Left 0, right 2, thuds 0")
-        assert tally_of(seen["night"]) == tally_of(other["night"]), other["night"]
+        seen = record({"cubes": [*PLAYS[4, 12], LOOK]})
+        assert tally_of(seen["night"]) == [], seen["night"]
+        check_page(seen["pages"][1], [4, 12], [0, 0], [], (12, 1))
+        check_page(seen["pages"][2], [4, 12], [4, 12], [], (12, 1))
+
+        alike = [record({"cubes": PLAYS[each], "until_dawn": False}) for each in [(3, 9), (5, 14)]]
+        check_tally(alike[0]["night"], ["Scuff right", "Scrape right"], "Left 0, right 2, thuds 0")
+        assert tally_of(alike[0]["night"]) == tally_of(alike[1]["night"]), alike
 
         for size in SIZES:
-            seen = record([MISS] * 12, size)
+            seen = record({"cubes": [MISS] * 12}, size)
             check_tally(seen["night"], ["Whiff left dark"] * 6, "Left 12, right 0, thuds 12")
+            x = -int(seen["last_error"].removesuffix(" mm left"))
+            check_page(seen["pages"][11], [], [0] * 12, [x], (x, 0))
 
 
 main()

@@ -1,5 +1,7 @@
 import test_tabs { css, open_tab, wait }
-import ./helpers { SilentSpeaker, cube_at, drop_cube, hold, is_bare_paper, is_free_of_blue, open_game }
+import ./helpers {
+  SilentSpeaker, cube_at, drop_cube, hold, is_bare_paper, is_free_of_blue, open_game,
+}
 
 with test_tabs
 

@@ -1,6 +1,6 @@
-import test_tabs { BrowserTab, css, wait }
+import test_tabs { BrowserTab, becomes_true, css, wait }
 import ./helpers {
-  SilentSpeaker, hold, miss, miss_and_look_at_once, open_game, play, wait_for_verdict,
+  SilentSpeaker, hold, is_on_screen, miss, miss_and_look_at_once, open_game, play, wait_for_verdict,
 }
 import ./speaker { Speaker }
 
@@ -158,4 +158,58 @@ test "a double click or a held Enter opens or closes the inquest, and does nothi
   expect tab.is_visible("Page 1 of 3")
   tab.press("escape")
   expect tab.is_focused("Inquest") and tab.texts(css(".clock b")) == ["5:00 am"]
+}
+
+// The wind and the grass would have moved on, and no frame comes between Close and the second
+// print.
+test "the print is the same after an inquest as before it" {
+  set_time_limit(120s)
+  tab = open_game()
+  tab.click("The Heap")
+  miss(tab, 1)
+  wait_for_verdict(tab)
+  for count in 1..=2 {
+    tab.press_in("Keep the print", "enter")
+    tab.press_in("Inquest", "enter")
+    expect becomes_true(5s, () => tab.downloads().size == count)
+    wait(2s)
+    tab.press("escape")
+  }
+
+  expect tab.downloads()[0] == tab.downloads()[1]
+}
+
+// The fourth cube has the longest caption of all. The sizes lie on both sides of each change of
+// layout.
+test "an inquest's picture, words and buttons are in view together, on a screen of any shape" {
+  set_time_limit(180s)
+  tab = open_game()
+  tab.resize(320, 480)
+  play(tab, [(1100, 1200), (900, 1300), (300, 1400), (900, 1700)])
+  miss(tab, 8)
+  wait_for_verdict(tab)
+  expect not tab.overflows_horizontally(css(".controls button"))
+
+  // The player has scrolled down to read the report.
+  tab.scroll_by(css("html"), 0.0, 300.0)
+  expect not is_on_screen(tab, css("canvas"), 320, 480)
+  tab.click("Inquest")
+  parts = css(".gauges > *, canvas, .caption, .findings, .controls button")
+  expect is_on_screen(tab, parts, 320, 480)
+
+  tab.click("Worst moment")
+  for (pages, label) in [(0, "Page 4 of 12"), (8, "Page 12 of 12")] {
+    for _ in 0..pages { tab.press("right") }
+    expect tab.is_visible(label)
+    for width in [320, 575, 576, 895, 896, 1280] {
+      for height in [360, 464, 480, 592, 720, 752] {
+        if width < 576 and height < 480 { continue }
+        tab.resize(width, height)
+        expect is_on_screen(tab, parts, width, height)
+        expect not tab.overflows_horizontally(css("html, .controls button"))
+        boxes = tab.bounding_boxes(parts)
+        expect boxes.all(box => boxes.count(other => box.overlaps(other)) == 1)
+      }
+    }
+  }
 }

@@ -1,5 +1,7 @@
 import test_tabs { BrowserTab, css, wait }
-import ./helpers { hold, miss, miss_and_look_at_once, open_game, wait_for_dawn, wait_for_verdict }
+import ./helpers {
+  hold, is_on_screen, miss, miss_and_look_at_once, open_game, wait_for_dawn, wait_for_verdict,
+}
 
 with test_tabs
 
@@ -33,4 +35,16 @@ test "the tally ends with an abandoned night, or else at the verdict" {
   expect totals(tab) == "Left 1, right 0, thuds 1"
   wait_for_verdict(tab)
   expect totals(tab) == ""
+}
+
+test "a full tally is in view with the whole game, and the picture is no smaller for it" {
+  set_time_limit(120s)
+  (width, height) = each((1280, 720), (576, 360), (320, 480))
+  tab = open_game()
+  tab.resize(width, height)
+  picture = tab.bounding_box(css("canvas"))
+  tab.set_frame_rate(4)
+  miss(tab, 12)
+  expect totals(tab) == "Left 12, right 0, thuds 12" and tab.bounding_box(css("canvas")) == picture
+  expect is_on_screen(tab, css(".clock, canvas, .caption, .controls button"), width, height)
 }

@@ -2,6 +2,8 @@
 import browser
 import ./controls
 import ./game
+import ./inquest
+import ./print/exhibit { draw_exhibit }
 import ./print/press { Press }
 import ./print/scene { draw_scene }
 
@@ -16,9 +18,14 @@ fn animate(canvas: HTMLCanvasElement) {
     // The ratio changes when the page is zoomed, or is moved to another screen.
     if press.pixel_ratio != pixel_ratio() { press = Press(pen, pixel_ratio()) }
     fit(canvas)
-    draw_scene(press, game.night, game.camera)
+    match inquest.shown {
+      some(event) => draw_exhibit(press, game.night.world.rock, event)
+      none => draw_scene(press, game.night, game.camera)
+    }
+
+    // The morning waits for the inquest, so that it comes back just as it was.
     now = await Window.next_frame()
-    game.advance(now - (last_frame else now), controls.intent)
+    if not inquest.is_open { game.advance(now - (last_frame else now), controls.intent) }
     last_frame = now
   }
 }
@@ -35,7 +42,9 @@ fn fit(canvas: HTMLCanvasElement) {
 live description = {
   cubes = game.night.memory.cubes.size.with_noun("cube", "cubes")
   rock = game.night.world.rock.title
-  if game.night.is_looking() {
+  if inquest.shown is some(event) {
+    "{rock}, with {event.pile.cubes.size} standing and {event.believed.size} believed."
+  } else if game.night.is_looking() {
     "The wombat faces {rock}, and sees {cubes}."
   } else {
     "The wombat has its back to {rock}, and believes in {cubes}."
@@ -43,10 +52,13 @@ live description = {
 }
 
 pub view Stage() {
-  <canvas
-    id="scene"
-    role="img"
-    aria-label={@description}
-    on.mount={await animate(element)}
-  ></canvas>
+  // Starting over prints without waiting for a frame, so Keep the print never finds an exhibit.
+  task print {
+    restart on inquest.is_open
+
+    await next_draw()
+    await animate(document.element("canvas#scene"))
+  }
+
+  <canvas id="scene" role="img" aria-label={@description}></canvas>
 }

@@ -4,6 +4,7 @@ import ../rules/motion { mix }
 import ../rules/night { Night }
 import ../rules/pile { top_of }
 import ../rules/world { summit }
+import ./cubes { Exhibit }
 
 const foreground = 40.0
 const headroom = 125.0
@@ -14,6 +15,9 @@ const sign_headroom = 75.0
 
 // A look takes in this much beyond the middle of a fallen cube.
 const berth_reach = 16.0
+
+// The inquest takes in this much beyond the middle of any cube.
+const exhibit_reach = 24.0
 
 // While the player aims, the camera climbs rather than take in more than this and shrink the cubes.
 const tallest_aiming_view = 370.0
@@ -40,6 +44,18 @@ pub fn camera_for(night: Night) -> Camera {
 
   furthest_berth = night.world.strays.filter_map(stray => stray.bounce?.to.x).max() else 0.0
   Camera { left: -250.0, right: max(right, furthest_berth + berth_reach), ceiling }
+}
+
+// It takes in the rock and every cube. Low piles share one scale, which makes them easy to compare.
+pub fn camera_for_exhibit(exhibit: Exhibit) -> Camera {
+  var camera = Camera { left: -65.0, right: 65.0, floor: 26.0, ceiling: 140.0 }
+  for cube in exhibit.blue + exhibit.pink + exhibit.lost {
+    camera.left = min(camera.left, cube.x - exhibit_reach)
+    camera.right = max(camera.right, cube.x + exhibit_reach)
+    camera.ceiling = max(camera.ceiling, cube.height + exhibit_reach)
+  }
+
+  camera
 }
 
 pub fn Camera.glide(edit self, target: Camera, ms: F64) {

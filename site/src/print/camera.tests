@@ -1,5 +1,6 @@
 import ../rules/helpers { drop_after, spend }
 import ../rules/night { Intent }
+import ./cubes { exhibit_of }
 import ./lettering { noise_place }
 import ../rules/rock
 
@@ -37,4 +38,29 @@ test "the camera takes in both piles' width and any sign, from dusk to dawn" (
 
   while not night.is_over() { spend(edit night, 1000, Intent { shuffle: :left }) }
   expect_all_in_view(night)
+}
+
+test "each page of an inquest takes in the whole rock and every cube" (
+  rock: rock.Rock,
+  turns: Turns,
+) {
+  var night = Night(rock)
+  for turn in turns {
+    drop_after(edit night, shuffle_ms: 6 * Int(turn.shuffle))
+    if turn.then_looks { night.look() }
+    spend(edit night, 500)
+  }
+
+  for event in night.history {
+    exhibit = exhibit_of(rock, event)
+    for (width, height) in [(200.0, 900.0), (900.0, 200.0)] {
+      frame = camera_for_exhibit(exhibit).frame(width, height)
+      right = frame.left + frame.width
+      expect frame.left < -rock.foot and rock.foot < right
+      expect frame.top < -rock.height and frame.top + frame.height > 0.0
+      for cube in exhibit.blue + exhibit.pink + exhibit.lost {
+        expect frame.left + 12.0 < cube.x < right - 12.0 and cube.height + 12.0 < -frame.top
+      }
+    }
+  }
 }

@@ -1,4 +1,5 @@
 // Where each plate has its cubes. The blue plate is set from the world, and the pink from memory.
+import ../rules/history { Event }
 import ../rules/motion { ease, mix, step_ms }
 import ../rules/night { Night, clearance, stare_ms }
 import ../rules/pile { half_cube, top_of }
@@ -48,6 +49,27 @@ pub fn pink_cubes(night: Night) -> List<Cube> {
 
   real = blue_cubes(night.world)
   List.filled_by(real.size, i => between(cubes[i], real[i], correction(night)))
+}
+
+// The cubes on a page of the inquest. Those that were `lost` are where they were as the cube
+// landed.
+pub data Exhibit { blue: List<Cube>, pink: List<Cube>, lost: List<Cube> }
+
+pub fn exhibit_of(rock: Rock, event: Event) -> Exhibit {
+  claim result.blue.size == event.pile.cubes.size
+    and begins_with_pile(result.blue, rock, event.pile.cubes)
+  claim result.pink.size == event.believed.size
+    and begins_with_pile(result.pink, rock, event.believed)
+  claim if event.cause is :landing(_, landing) and landing.spill is some(spill) {
+    result.lost.size == spill.cubes.size
+      and begins_with_pile(result.blue + result.lost, rock, event.pile.cubes + spill.cubes)
+  } else {
+    result.lost.is_empty()
+  }
+
+  standing = event.pile.cubes.size
+  real = stacked(rock, event.pile.cubes + (event.spill()?.cubes else []))
+  Exhibit { blue: real[..standing], pink: stacked(rock, event.believed), lost: real[standing..] }
 }
 
 spec fn begins_with_pile(cubes: [Cube], rock: Rock, places: [Int]) -> Bool {

@@ -14,11 +14,14 @@ const shaded_side = "M5-9.4H7Q9.4-9.4 9.4-7V7Q9.4 9.4 7 9.4H-7Q-9.4 9.4-9.4 6H3Q
 const plumb_line = "M0 13V27"
 const fibres = "M-6-4l3-1.5M-1 1l3 1M-6 2.5l1.5.5M1-5l1 1"
 
-// The paper is cleared for both piles before either is inked, so that neither hides the other.
 pub fn draw_piles(press: Press, night: Night) {
   strength = impression.blue_strength(night)
   blue = blue_cubes(night.world).map(cube => Cube { ..cube, strength })
-  pink = pink_cubes(night)
+  draw_plates(press, blue, pink_cubes(night))
+}
+
+// The paper is cleared for both piles before either is inked, so that neither hides the other.
+pub fn draw_plates(press: Press, blue: [Cube], pink: [Cube]) {
   for cube in blue + pink { clear_for(press, cube) }
   ink_plate(press, pink, :pink)
   ink_plate(press, blue, :blue)
@@ -71,6 +74,10 @@ pub fn draw_aim(press: Press, night: Night) {
   clear_for(press, cube)
   ink_cube(press, cube, :pink)
   at_cube(press, cube, () => draw_dashes(press, Path2D(plumb_line)))
+}
+
+pub fn draw_outline(press: Press, cube: Cube, width: F64) {
+  at_cube(press, cube, () => press.line(Path2D(outline), :blue, width))
 }
 
 fn draw_dashes(press: Press, shape: Path2D) {
