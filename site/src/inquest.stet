@@ -4,6 +4,7 @@ import ./morning { ButtonRow }
 import ./narration { findings }
 import ./question { show_game }
 import ./rules/history { Event, worst_moment }
+import ./speaker { Speaker }
 
 // Pages count from 0.
 pub type Sitting = not_held | open(page: Int) | closed
@@ -22,6 +23,10 @@ fn turn(by: Int) {
 }
 
 pub fn key_down(event: KeyEvent) {
+  claim never uses Speaker
+  claim never uses Storage
+  claim game.begin never called and game.advance never called
+
   if not @is_open or event.ctrl or event.meta or event.alt { return }
   match event.key {
     "ArrowLeft" => turn(-1)
@@ -44,6 +49,10 @@ pub view Findings() {
 
 // A button that's really disabled would swallow the keys while it has the focus.
 pub view Buttons() {
+  claim never uses Speaker
+  claim never uses Storage
+  claim game.begin never called and game.advance never called
+
   :open(page) = @sitting else return
 
   <ButtonRow role="group" aria-label="Pages of the inquest" on.mount={show_game()}>

@@ -1,5 +1,5 @@
 // How near a pile is to falling. It's all in whole numbers, so that a tie is exactly a tie.
-import ./pile { Crown, Pile, half_cube }
+import ./pile { Crown, Pile, half_cube, is_balanced }
 
 // The `count` cubes from `level` upward, and the edges of what holds them up. Their centre of mass
 // is at `total / count`.
@@ -49,18 +49,50 @@ pub fn weakest_joint(pile: Pile) -> Joint? {
   if pile.cubes.is_empty() { return none }
   var weakest = joint_at(pile.cubes, pile.crown, 0)
   for level in 1..pile.cubes.size {
+    invariant is_weakest(weakest, pile, level)
+
     joint = joint_at(pile.cubes, pile.crown, level)
-    if joint.slack() * weakest.count <= weakest.slack() * joint.count { weakest = joint }
+    prove joint.slack() == slack_at(pile, level)
+    if joint.slack() * weakest.count > weakest.slack() * joint.count { continue }
+
+    // It has no more to spare than the weakest below it, and so no more than any of them.
+    prove every lower in 0..level {
+      joint.slack() * (pile.cubes.size - lower) <= slack_at(pile, lower) * joint.count
+    } by {
+      fractions_keep_order(
+        (joint.slack(), joint.count),
+        (weakest.slack(), weakest.count),
+        (slack_at(pile, lower), pile.cubes.size - lower),
+      )
+    }
+
+    weakest = joint
   }
 
+  prove is_balanced(pile.cubes, pile.crown, weakest.level, pile.cubes.size)
   weakest
+}
+
+// Each pair is a numerator and a denominator.
+proof fn fractions_keep_order(low: (Int, Int), middle: (Int, Int), high: (Int, Int)) {
+  require low.1 > 0 and middle.1 > 0 and high.1 > 0
+  require low.0 * middle.1 <= middle.0 * low.1 and middle.0 * high.1 <= high.0 * middle.1
+  claim low.0 * high.1 <= high.0 * low.1
+}
+
+pub spec fn is_joint_of(joint: Joint, cubes: [Int], crown: Int) -> Bool {
+  level = joint.level
+  0 <= level < cubes.size
+    and joint.count == cubes.size - level
+    and joint.total == cubes[level..].sum()
+    and joint.left_edge == (if level == 0 { -crown } else { cubes[level - 1] - 10 })
+    and joint.right_edge == (if level == 0 { crown } else { cubes[level - 1] + 10 })
 }
 
 // Whether it's the weakest of the pile's joints below `end`, or the highest such.
 spec fn is_weakest(joint: Joint, pile: Pile, end: Int) -> Bool {
-  0 <= joint.level < end
-    and joint.count == pile.cubes.size - joint.level
-    and joint.total == pile.cubes[joint.level..].sum()
+  is_joint_of(joint, pile.cubes, pile.crown)
+    and joint.level < end
     and joint.slack() == slack_at(pile, joint.level)
     and every level in 0..end {
       spec excess = slack_at(pile, level) * joint.count - joint.slack() * (pile.cubes.size - level)

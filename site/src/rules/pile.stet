@@ -29,7 +29,7 @@ pub type Pile { pub readonly crown: Crown, pub readonly cubes: List<Int> }
   }
 
 // Whether the cubes from `level` up to `end` have their centre of mass over what holds them up.
-spec fn is_balanced(cubes: [Int], crown: Int, level: Int, end: Int) -> Bool {
+pub spec fn is_balanced(cubes: [Int], crown: Int, level: Int, end: Int) -> Bool {
   left_edge = if level == 0 { -crown } else { cubes[level - 1] - 10 }
   right_edge = if level == 0 { crown } else { cubes[level - 1] + 10 }
   left_edge * (end - level) < cubes[level..end].sum() < right_edge * (end - level)
