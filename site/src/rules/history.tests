@@ -1,5 +1,7 @@
-import ./helpers { night_of, spend }
+import ./helpers { drop_after, night_of, spend }
 import ./night { Intent, Night, night_ms }
+import ./pile { top_of }
+import ./rock { Rock }
 
 const raising = Intent { is_raising: true }
 
@@ -34,4 +36,39 @@ test "the worst moment lost the most cubes, and is the earliest on a tie" {
   expect worst_moment(night_of([0, -6, -14, 6, 14]).history) == 2
   expect worst_moment(night_of([30, 4, 11, 13, 14, 30]).history) == 4
   expect worst_moment([]) is none
+}
+
+data Turn { shuffle: u8, wait: u8, then_looks: Bool }
+
+// Any more might not fit in a night.
+type Turns = List<Turn> where it.size <= 8
+
+test "a night can be rebuilt from its history, and each fall has its plumb line over the edge" (
+  rock: Rock,
+  turns: Turns,
+) {
+  var night = night_of([0], rock: rock)
+  for turn in turns {
+    drop_after(edit night, shuffle_ms: 300 + Int(turn.shuffle))
+    spend(edit night, 2 * Int(turn.wait))
+    if turn.then_looks { night.look() }
+  }
+
+  spend(edit night, 2000)
+  var pile = Pile(rock.crown), landed = 0
+  for event in night.history {
+    if event.cause is :landing(cube, landing) {
+      landed += 1
+      expect cube == landed and pile.land(top_of(pile.cubes) + landing.error) == landing
+    }
+
+    expect event.pile == pile
+    spill = event.spill() else continue
+    joint = event.marked_joint() else panic("cubes fell")
+    expect joint.nearest_edge()
+      == if spill.side == :left { joint.left_edge } else { joint.right_edge }
+    expect spill.side.sign * (joint.centre_of_mass() - F64(joint.nearest_edge())) >= 0.0
+  }
+
+  expect pile == night.world.pile and landed == turns.size + 1
 }
