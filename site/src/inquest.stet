@@ -1,4 +1,5 @@
 // The inquest, which goes back over the night's history a page at a time.
+import widgets/shortcuts { Command, Listener }
 import ./game
 import ./morning { ButtonRow }
 import ./narration { findings }
@@ -22,20 +23,28 @@ fn turn(by: Int) {
   if @sitting is :open(page) and 0 <= page + by < @page_count { @sitting = :open(page + by) }
 }
 
+type Motion = previous | next | close
+
+const commands = [
+  Command { id: Motion.previous, label: "Previous", keys: "left" },
+  Command { id: Motion.next, label: "Next", keys: "right" },
+  Command { id: Motion.close, label: "Close", keys: "escape" },
+]
+
+var listener = Listener()
+
 pub fn key_down(event: KeyEvent) {
   claim never uses Speaker
   claim never uses Storage
   claim game.begin never called and game.advance never called
 
-  if not @is_open or event.ctrl or event.meta or event.alt { return }
-  match event.key {
-    "ArrowLeft" => turn(-1)
-    "ArrowRight" => turn(1)
-    "Escape" => @sitting = :closed
-    else => return
+  if not @is_open { return }
+  command = @listener.press(event, commands) else return
+  match command {
+    :previous => turn(-1)
+    :next => turn(1)
+    :close => @sitting = :closed
   }
-
-  event.prevent_default()
 }
 
 pub view Findings() {
