@@ -98,11 +98,20 @@ def tally_of(sheet):
     return sheet[:end]
 
 
+def shade_of(sheet, mark, word):
+    """A word is either blue on bare paper, or bare paper on both inks. Any other is hard to read."""
+    beneath = sheet[:sheet.index(word)]
+    fills = [each for each in beneath if each["kind"] == "solid " + mark["kind"]]
+    inks = sorted(each["ink"] for each in fills if each["x"] == mark["x"] and each["ink"] != "paper")
+    assert (word["ink"], inks) in [("blue", []), ("paper", ["blue", "pink"])], (word, inks)
+    return " dark" if inks else ""
+
+
 def check_tally(sheet, expected_marks, expected_totals):
     marks = find(tally_of(sheet), ["left", "right", "centre"])
     *words, totals = [each for each in tally_of(sheet) if each["kind"] == "words"]
     printed = [
-        f"{word['words']} {mark['kind']}" + (" dark" if word["ink"] == "paper" else "")
+        f"{word['words']} {mark['kind']}" + shade_of(sheet, mark, word)
         for mark, word in zip(marks, words, strict=True)
     ]
     assert (printed, totals["words"]) == (expected_marks, expected_totals), (printed, totals)
