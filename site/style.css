@@ -200,6 +200,7 @@ h2 {
 .report :is(dt, dd) { margin: 0; color: inherit; font: inherit }
 .report dd { font-weight: 700 }
 .claimed { color: var(--pink-text) }
+.new-best { color: var(--blue); font-weight: 700 }
 .remark { font-style: italic }
 
 .stamp {

@@ -3,6 +3,7 @@ import ./audio
 import ./inquest
 import ./print/camera { camera_for }
 import ./records
+import ./rules/best { Best }
 import ./rules/inspection { Report, inspect, verdict_ms }
 import ./rules/motion { step_ms }
 import ./rules/night { Intent, Night }
@@ -13,6 +14,9 @@ const longest_frame_ms = 250.0
 
 pub var night = new_night(:loaf)
 pub var camera = camera_for(@night)
+
+// The rock's best as the night began. The record itself changes before the verdict.
+pub var line = line_on(@night.world.rock)
 pub var let_go_early = false
 var unspent_ms = 0.0
 var proposed: Rock? = none
@@ -42,12 +46,15 @@ pub fn abandon() {
 
 fn begin(rock: Rock) {
   @night = new_night(rock)
+  @line = line_on(rock)
   @proposed = none
   @let_go_early = false
   inquest.forget()
 }
 
 fn new_night(rock: Rock) -> Night { Night(rock, weather_seconds: F64(Random.below(600))) }
+
+fn line_on(rock: Rock) -> Best? { Best.of(try records.best_on(rock)) }
 
 pub fn advance(frame_ms: F64, intent: Intent) {
   ms = min(frame_ms, longest_frame_ms)

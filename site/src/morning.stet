@@ -2,6 +2,7 @@
 import browser
 import ./game
 import ./inquest
+import ./rules/best { announcement }
 import ./rules/inspection { Report, verdict }
 
 pub view ReportCard(report: Report) {
@@ -14,6 +15,7 @@ pub view ReportCard(report: Report) {
       <div><dt>"Cubes elsewhere"</dt><dd>{report.fallen}</dd></div>
       <div><dt>"Looks taken"</dt><dd>{report.looks}</dd></div>
     </dl>
+    if announcement(report, game.line) is some(words) { <p class="new-best">{words}</p> }
     <p class="remark">{report.remark()}</p>
     <p class="stamp">{verdict}</p>
   </section>

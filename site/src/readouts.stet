@@ -2,6 +2,7 @@
 import ./game
 import ./inquest { Findings }
 import ./narration { describe_breeze, thought, time_of_night }
+import ./rules/best { tag_for }
 import ./rules/hearing { aftermath, caption }
 import ./rules/inspection { shows_tally, verdict }
 import ./rules/night { night_ms }
@@ -54,9 +55,12 @@ pub view Captions() {
     } else {
       <p class="thought">"“{thought(game.night, game.let_go_early)}”"</p>
     }
-    // The tally is printed in the picture, where a screen reader can't get at it.
+    // The tally and the tag are printed in the picture, where a screen reader can't get at them.
     <p class="tally sr-only" aria-live="polite" aria-atomic="true">
       if shows_tally(game.night) { {game.night.tally.totals()} }
+    </p>
+    <p class="best sr-only" aria-live="polite" aria-atomic="true">
+      if tag_for(game.night, game.line) is some(tag) { {tag.words()} }
     </p>
   </div>
 }
