@@ -15,6 +15,8 @@ from subprocess import PIPE, Popen
 CLOCKWORK = """
 let now = 0, waiting = []
 const settle = () => new Promise(done => setTimeout(done))
+localStorage.clear()
+if (location.search) localStorage.records = `{"heights":{"loaf":${location.search.slice(1)}}}`
 window.requestAnimationFrame = callback => waiting.push(callback)
 
 async function pass(ms) {
@@ -79,10 +81,11 @@ class Tab:
             if is_wanted(message := json.loads(text)):
                 return message
 
-    def record(self, address, plan, size=(800, 600)):
+    def record(self, address, plan, size=(800, 600), best=None):
+        """The browser has nothing saved, apart from any `best` on The Loaf."""
         screen = {"width": size[0], "height": size[1], "deviceScaleFactor": 1, "mobile": False}
         self.call("Emulation.setDeviceMetricsOverride", **screen)
-        self.call("Page.navigate", url=address)
+        self.call("Page.navigate", url=f"{address}?{best}" if best else address)
         self.wait_for(lambda message: message.get("method") == "Page.loadEventFired")
         options = {"awaitPromise": True, "returnByValue": True}
         reply = self.call("Runtime.evaluate", expression=f"record({json.dumps(plan)})", **options)

@@ -71,5 +71,9 @@ view Legend() {
       "The last six noises point the way they erred, and dark ones had thuds. "
       "A plus means “a great many”."
     </li>
+    <li>
+      <b>"A dashed line"</b>" marks your best on a rock. Its tag says how many more cubes would "
+      "beat it. A pink tag is counting from memory."
+    </li>
   </ul>
 }

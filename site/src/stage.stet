@@ -20,7 +20,7 @@ fn animate(canvas: HTMLCanvasElement) {
     fit(canvas)
     match inquest.shown {
       some(event) => draw_exhibit(press, game.night.world.rock, event)
-      none => draw_scene(press, game.night, game.camera)
+      none => draw_scene(press, game.night, game.camera, game.line)
     }
 
     // The morning waits for the inquest, so that it comes back just as it was.

@@ -3,6 +3,7 @@
 import browser
 import math { tau }
 import random
+import ./sheet { Sheet }
 
 const paper = "#f7efdd"
 const typeface = "Superclarendon, Rockwell, 'Bookman Old Style', 'DejaVu Serif', serif"
@@ -27,6 +28,14 @@ pub fn Press.new(pen: CanvasRenderingContext2D, pixel_ratio: F64) -> Press {
   }))
 
   Press { pen, pixel_ratio, screens, grain: paper_grain(pixel_ratio) }
+}
+
+pub fn Press.sheet(self) -> Sheet {
+  Sheet {
+    width: F64(@pen.canvas.width),
+    height: F64(@pen.canvas.height),
+    pixel_ratio: @pixel_ratio,
+  }
 }
 
 // Whatever `draw` does to the pen's position, scale or strength is undone afterward.

@@ -1,7 +1,9 @@
 // Prints the whole picture, from the back to the front.
 import browser
+import ../rules/best { Best, tag_for }
 import ../rules/inspection { shows_tally }
 import ../rules/night { Night }
+import ./best_line { draw_best }
 import ./camera { Camera }
 import ./impression
 import ./inset { draw_inset }
@@ -13,7 +15,7 @@ import ./scenery
 import ./tally_marks { draw_tally }
 import ./wombat_figure { draw_wombat }
 
-pub fn draw_scene(press: Press, night: Night, camera: Camera) {
+pub fn draw_scene(press: Press, night: Night, camera: Camera, line: Best?) {
   frame = camera.frame(F64(press.pen.canvas.width), F64(press.pen.canvas.height))
   hour = impression.hour(night)
   drift = impression.drift(night)
@@ -27,7 +29,8 @@ pub fn draw_scene(press: Press, night: Night, camera: Camera) {
     scenery.draw_wind(press, frame, night.world.air_travel, bend)
     scenery.draw_bush(press, frame, drift, bend)
 
-    // Whatever is printed from here on passes in front of the tally.
+    // Whatever is printed from here on passes in front of the line, its tag and the tally.
+    if tag_for(night, line) is some(tag) { draw_best(press, frame, night, tag) }
     if shows_tally(night) { draw_tally(press, night.tally) }
     scenery.draw_rock(press, night.world.rock)
     draw_wombat(press, night.wombat, mood, facing, drift)

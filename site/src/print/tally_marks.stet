@@ -1,16 +1,16 @@
 // The tally, as a row of small signs along the top of the sky, with the totals beneath.
 import browser
 import ../rules/tally { Mark, Tally, marks_shown }
+import ./camera { Frame }
 import ./press { Press, box }
+import ./sheet { Area }
 
 const margin = 2.0
 const spacing = 46.0
 
 // It's measured on the sheet and not in the world, so it keeps its size as the camera moves.
 pub fn draw_tally(press: Press, tally: Tally) {
-  (width, height) = (F64(press.pen.canvas.width), F64(press.pen.canvas.height))
-  row = F64(marks_shown) * spacing + 2.0 * margin
-  scale = min(width / row, max(height / 360.0, press.pixel_ratio))
+  scale = press.sheet().unit()
   press.at(0.0, 0.0, () => {
     press.pen.reset_transform()
     press.pen.scale(scale, scale)
@@ -19,6 +19,14 @@ pub fn draw_tally(press: Press, tally: Tally) {
     }
 
     press.at(margin + 1.5 * spacing, 28.0, () => draw_totals(press, tally.totals()))
+  })
+}
+
+// Where a full row of marks and the totals would be, if there are `unit` millimetres to a unit.
+pub fn tally_areas(frame: Frame, unit: F64) -> List<Area> {
+  Frame { left, top, .. } = frame
+  [(F64(marks_shown), 19.0), (3.0, 37.0)].map(((marks, depth)) => {
+    Area { left, top, right: left + unit * (margin + marks * spacing), bottom: top + unit * depth }
   })
 }
 

@@ -1,0 +1,20 @@
+// The canvas's size in its own pixels, of which there are `pixel_ratio` to one of the page's.
+pub data Sheet { width: F64, height: F64, pixel_ratio: F64 }
+
+// The sheet is always at least this many units wide, which is room for the tally.
+const fewest_units = 280.0
+
+// How many pixels there are to a unit of whatever keeps its size as the camera moves.
+pub fn Sheet.unit(self) -> F64 {
+  min(@width / fewest_units, max(@height / 360.0, @pixel_ratio))
+}
+
+// As on the canvas, `top` is less than `bottom`.
+pub data Area { left: F64, top: F64, right: F64, bottom: F64 }
+
+pub fn Area.width(self) -> F64 { @right - @left }
+pub fn Area.height(self) -> F64 { @bottom - @top }
+
+pub fn Area.overlaps(self, other: Area) -> Bool {
+  @left < other.right and other.left < @right and @top < other.bottom and other.top < @bottom
+}

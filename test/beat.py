@@ -1,0 +1,174 @@
+#!/usr/bin/env python3
+"""Plays nights with a height to beat in the built page, and watches its line and tag."""
+from studio import open_studio
+
+# Each cube is how many milliseconds to shuffle, and then to hold Space. These land at 0, 1, -1, 0,
+# 1 and 0, these all at 0, and these at 4, 11, 13 and 14, which brings them all down.
+UPRIGHT = [(1000, 1100), (400, 800), (300, 800), (1100, 1200), (300, 1000), (100, 1100)]
+PERFECT = [
+    (1000, 1100), (400, 1000), (900, 1500), (200, 900), (600, 1000), (1000, 1000), (0, 1600),
+    (100, 1400), (1000, 1400), (200, 1200), (1000, 1100), (400, 1200), (600, 1600), (0, 2900),
+    (100, 2300), (100, 1200), (1100, 1300), (200, 1300), (800, 1700), (400, 1700),
+]
+DOOMED = [(1100, 1200), (900, 1300), (300, 1400), (900, 1700)]
+
+SIZES = [(1280, 720), (576, 360), (320, 480)]
+AXES = [("left", "right"), ("top", "bottom")]
+
+# A frame lists, in order, each word and each outline from the table, with its bounds in pixels. The
+# tag and the inset are the only boxes that are ruled round with a plain rectangle, but for the tape.
+WATCHER = """
+const shapes = [
+  ["M0 0H", "line", [0, 0, 0, 0]],
+  ["M-7-9.4H7", "cube", [-10, -10, 20, 20]],
+  ["M-124-44", "wombat", [-132, -83, 151, 74]],
+  ["M-38-94", "inspector", [-57, -140, 105, 140]],
+  ["M-25-10H25L35", "sign", [-25, -10, 60, 20]],
+  ["M-25-10H25L25 0L25 10H-25L-35", "sign", [-35, -10, 60, 20]],
+  ["M-25-10H25", "sign", [-25, -10, 50, 20]],
+  ...["M-15-7H21", "M-21-7H"].map(start => [start, "mark", [-22, -7, 44, 14]]),
+]
+const pen = CanvasRenderingContext2D.prototype
+let sheet = [], is_pink = false, rump_down_at = 0
+
+run_dry()
+window.Path2D = class extends Path2D {
+  constructor(outline = "") {
+    super(outline)
+    ;[, this.kind, this.box] = shapes.find(([start]) => outline.startsWith(start)) ?? []
+    if (this.kind == "line") this.box = [0, 0, parseFloat(outline.slice(5)), 0]
+  }
+}
+watch(Path2D.prototype, "rect", (path, box) => Object.assign(path, { kind: "box", box }))
+function note(context, kind, [x, y, width, height], more) {
+  const move = context.getTransform(), scale = Math.hypot(move.a, move.b)
+  const corners = [[x, y], [x + width, y], [x, y + height], [x + width, y + height]]
+    .map(([x, y]) => move.transformPoint({ x, y }))
+  const [xs, ys] = ["x", "y"].map(axis => corners.map(corner => corner[axis]))
+  const [left, top] = [xs, ys].map(each => Math.min(...each))
+  const [right, bottom] = [xs, ys].map(each => Math.max(...each))
+  sheet.push({ kind, left, top, right, bottom, scale, ...more })
+}
+watch(pen, "stroke", (context, [{ kind, box }]) => {
+  if (!kind || context.strokeStyle == "#f7efdd") return
+  note(context, kind, box, { is_dashed: context.getLineDash().length > 0, is_pink })
+})
+watch(pen, "fill", (context, [{ kind }]) => is_pink = kind == "box" && context.fillStyle == "#ff4f9a")
+watch(pen, "fillText", (context, [words, , , room]) => {
+  const size = parseFloat(context.font.slice(5))
+  const width = Math.min(room, context.measureText(words).width)
+  note(context, "words", [-width / 2, -size / 2, width, size], { words })
+})
+
+window.record = async ({ cubes, until_verdict }) => {
+  await begin()
+
+  // From here on, every frame is kept, apart from those that are only `step`ped through.
+  const frames = [], text = query => document.querySelector(query)?.textContent, step = pass
+  pass = async ms => {
+    for (; ms > 0; ms -= 100) {
+      sheet = []
+      await step(100)
+      const { width, height } = document.querySelector("canvas")
+      const [said, caption] = [".best", ".caption"].map(text)
+      frames.push({ sheet: [...sheet], width, height, said, caption, is_rump_up: now < rump_down_at })
+    }
+  }
+  for (const [shuffle, raise] of cubes) {
+    await hold("ArrowRight", shuffle)
+    rump_down_at = now + raise + 550
+    await hold("Space", raise)
+    await pass(1000)
+  }
+  if (!until_verdict) return { frames }
+  while (text(".clock b") != "5:00 am") await step(100)
+  while (!text(".report")) await pass(100)
+  const [report, saved] = [text(".report dl"), localStorage.records]
+  ;[...document.querySelectorAll("button")].find(each => each.textContent == "Inquest").click()
+  await step(100)
+  await pass(100)
+  return { inquest: frames.pop(), verdict: frames.pop(), frames, report, saved }
+}
+"""
+
+
+def find(frame, *kinds):
+    return [each for each in frame["sheet"] if each["kind"] in kinds]
+
+
+def overlap(a, b):
+    return all(a[low] < b[high] and b[low] < a[high] for low, high in AXES)
+
+
+def is_within(inner, outer):
+    return all(outer[low] <= inner[low] and inner[high] <= outer[high] for low, high in AXES)
+
+
+def take_apart(frame):
+    """The line and the tag have to be printed before all the rest, so that they hide none of it."""
+    line, line_again, tag, *rest = frame["sheet"]
+    assert (line["kind"], line_again["kind"], tag["kind"]) == ("line", "line", "box"), frame
+    count = [each["kind"] for each in rest].index("mark" if find(frame, "mark") else "wombat")
+    return line, tag, rest[:count], rest[count:]
+
+
+def check(frame, best):
+    line, tag, rows, rest = take_apart(frame)
+    assert " ".join(row["words"] for row in rows) == frame["said"], frame
+    assert frame["said"].startswith(f"Best {best} mm: "), frame
+    assert all(is_within(row, tag) and row["bottom"] - row["top"] > 10.5 for row in rows), frame
+    assert is_within(tag, {"left": 0, "top": 0, "right": frame["width"], "bottom": frame["height"]})
+
+    # Only a wombat that's rising or sinking may pass over the tag, and only on an upright phone.
+    for each in rest:
+        is_up = each["kind"] == "wombat" and frame["is_rump_up"]
+        assert not overlap(each, tag) or (is_up and frame["width"] < frame["height"]), (each, tag)
+
+    assert line["is_dashed"] and abs(line["left"]) + abs(line["right"] - frame["width"]) < 0.01, line
+
+
+def check_height(frame, best):
+    """It's measured from the underside of the lowest cube, which is the first to be printed."""
+    cube = find(frame, "cube")[0]
+    assert abs((cube["bottom"] - take_apart(frame)[0]["top"]) / cube["scale"] - best) < 0.01, frame
+
+
+def watch(record, size, best, cubes, until_verdict=False):
+    night = record({"cubes": cubes, "until_verdict": until_verdict}, size, best)
+    for frame in night["frames"]:
+        check(frame, best)
+        if frame["caption"].startswith("Cube"):
+            check_height(frame, best)
+    return night
+
+
+def main():
+    with open_studio(WATCHER) as record:
+        for size in SIZES:
+            last = watch(record, size, 600, UPRIGHT)["frames"][-1]
+            line, tag, _, _ = take_apart(last)
+            assert last["said"] == "Best 600 mm: 25 more" and len(find(last, "mark")) == 6, last
+            assert line["top"] < 0 and tag["top"] < 22 * tag["scale"], last
+
+            last = watch(record, size, 20, PERFECT)["frames"][-1]
+            line, tag, _, _ = take_apart(last)
+            assert last["caption"].startswith("Cube 20: Clack") and len(find(last, "box")) == 2, last
+            assert last["said"] == "Best 20 mm: beaten" and line["top"] > last["height"], last
+            assert tag["bottom"] > last["height"] - 3 * tag["scale"], last
+
+            # The tag is pink for as long as it's wrong, and turns pale as it's put right at dawn.
+            night = watch(record, size, 60, DOOMED, until_verdict=True)
+            told = [(frame["said"][12:], take_apart(frame)[1]["is_pink"]) for frame in night["frames"]]
+            counts = [(f"{more} more", True) for more in [4, 3, 2, 1]]
+            assert list(dict.fromkeys(told)) == [*counts, ("beaten", True), ("4 more", False)], told
+
+        # With the line and the tag taken away, each frame is that of a night which never had them.
+        plan = {"cubes": UPRIGHT[:4], "until_verdict": True}
+        lined, plain = watch(record, SIZES[0], 60, **plan), record(plan, SIZES[0])
+        assert lined["frames"][-1]["said"] == "Best 60 mm: beaten", lined["frames"][-1]
+        for with_line, without in zip(lined.pop("frames"), plain.pop("frames"), strict=True):
+            assert take_apart(with_line)[3] == without["sheet"], (with_line, without)
+        assert lined == plain and plain["saved"] == '{"heights":{"loaf":80}}', (lined, plain)
+
+
+main()
