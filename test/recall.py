@@ -11,12 +11,16 @@ PLAYS = {
     (5, 14): [(1300, 1300), (1700, 2000)],
 }
 MISS = (0, 2000)
+
+# These miss 28 times to the left, and then land at 4 and 12.
+THIRTY = [(0, 1900)] * 28 + [(200, 1900), (100, 2900)]
 LOOK = ()
 
 SIZES = [(1280, 720), (576, 360), (320, 480)]
 
 # A sheet lists, in order, each word and each shape from the table, with where it was put in pixels.
 # Its `place` is in millimetres, and it's `solid` if it's filled with all the ink that a cube takes.
+# Whatever follows a `pane` is printed inside that part of a close-up.
 READER = """
 const inks = { "#155fc7": "blue", "#ff4f9a": "pink", "#f7efdd": "paper" }
 const shapes = Object.entries({
@@ -31,16 +35,22 @@ window.Path2D = class extends Path2D {
   constructor(outline = "") {
     super(outline)
     this.kind = shapes.find(([start]) => outline.startsWith(start))?.[1]
+    this.tip = parseFloat(outline.match(/^M([^ ]+) 0l/)?.[1])
+    if (!isNaN(this.tip)) this.kind = "wedge"
   }
 }
+watch(Path2D.prototype, "rect", (path, box) => path.box = box)
 function note(context, kind, style, more) {
   const { a, b, e, f } = context.getTransform(), { width, height } = context.canvas
   const room = [Math.min(e, width - e), Math.min(f, height - f)], scale = Math.hypot(a, b)
   if (kind) sheet.push({ kind, ink: inks[style], x: e, y: f, scale, room, place, ...more })
 }
 watch(pen, "translate", (_, [x, down]) => place = [x, -down])
-watch(pen, "fill", (context, [{ kind }]) => {
-  if (kind && context.globalAlpha > 0.59) note(context, "solid " + kind, context.fillStyle)
+watch(pen, "fill", (context, [{ kind, tip }]) => {
+  if (kind && context.globalAlpha > 0.59) note(context, "solid " + kind, context.fillStyle, { tip })
+})
+watch(pen, "clip", (context, [{ box }, rule]) => {
+  if (!rule) note(context, "pane", "", { size: box.slice(2) })
 })
 watch(pen, "stroke", (context, [path]) => note(context, path.kind, context.strokeStyle))
 watch(pen, "fillText", (context, [words]) => note(context, "words", context.fillStyle, { words }))
@@ -78,7 +88,8 @@ window.record = async ({ cubes, until_dawn = true }) => {
     press("Next")
     pages.push(await read())
   }
-  return { night, dawn, pages, last_error: document.querySelector(".findings b").textContent }
+  const findings = [...document.querySelectorAll(".findings > *")].map(each => each.textContent)
+  return { night, dawn, pages, findings }
 }
 """
 
@@ -124,9 +135,13 @@ def column(places):
     return [[x, 44 + 20 * level] for level, x in enumerate(places)]
 
 
-def check_page(sheet, blue, pink, lost, plumb):
-    """`plumb` is the line's place, and the level of the joint that it marks."""
+def parts_of(page):
+    """The picture, and then each pane of any close-up."""
+    starts = [i for i, each in enumerate(page) if each["kind"] == "pane"]
+    return [page[start:end] for start, end in zip([0, *starts], [*starts, None])]
 
+
+def check_piles(sheet, blue, pink, lost, plumb):
     def places(kind, ink="blue"):
         return [each["place"] for each in find(sheet, [kind], ink)]
 
@@ -134,7 +149,31 @@ def check_page(sheet, blue, pink, lost, plumb):
     assert places("solid cube", "pink") == column(pink), sheet
     [(x, height)] = places("solid plumb")
     assert abs(x - plumb[0]) < 0.001 and height == 34 + 20 * plumb[1], sheet
-    assert all(is_in_view(each, 11, 11) for each in sheet), sheet
+
+
+def check_page(page, blue, pink, lost, plumb):
+    """`plumb` is the line's place, and the level of the joint that it marks."""
+    picture, *close_up = parts_of(page)
+    check_piles(picture, blue, pink, lost, plumb)
+    assert all(is_in_view(each, 11, 11) for each in picture), picture
+    assert bool(close_up) == (20 * picture[0]["scale"] < 20), page
+    for pane, *shapes in close_up:
+        check_piles(shapes, blue, [], lost, plumb)
+        assert all(20 * each["scale"] >= 30 for each in shapes), shapes
+        assert all(each["x"] + 11 * each["scale"] < pane["x"] for each in picture), (pane, picture)
+
+
+def check_thirty(seen):
+    assert seen["findings"] == ["Page 30 of 30", "8 mm right", "2.0 mm to spare"], seen["findings"]
+    assert len(parts_of(seen["pages"][0])) == 1, seen["pages"][0]
+    check_page(seen["pages"][29], [4, 12], [0] * 30, [], (12, 1))
+    _, (pane, *shapes) = parts_of(seen["pages"][29])
+    [wedge] = find(shapes, ["solid wedge"])
+    assert wedge["place"][0] + wedge["tip"] == 14, wedge
+    for each in shapes:
+        reach = 10 * each["scale"]
+        for axis, size in zip("xy", pane["size"]):
+            assert reach < each[axis] - pane[axis] < size - reach, (each, pane)
 
 
 def main():
@@ -165,8 +204,10 @@ def main():
         for size in SIZES:
             seen = record({"cubes": [MISS] * 12}, size)
             check_tally(seen["night"], ["Whiff left dark"] * 6, "Left 12, right 0, thuds 12")
-            x = -int(seen["last_error"].removesuffix(" mm left"))
+            x = -int(seen["findings"][1].removesuffix(" mm left"))
             check_page(seen["pages"][11], [], [0] * 12, [x], (x, 0))
+
+        check_thirty(record({"cubes": THIRTY}, (320, 480)))
 
 
 main()

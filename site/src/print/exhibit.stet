@@ -5,28 +5,70 @@ import ../rules/joint { Joint }
 import ../rules/pile { half_cube }
 import ../rules/rock { Rock }
 import ../rules/world { summit }
-import ./camera { camera_for_exhibit }
-import ./cubes { exhibit_of }
+import ./camera { Frame, camera_for_exhibit }
+import ./close_up { Layout, Pane, lay_out }
+import ./cubes { Exhibit, exhibit_of }
 import ./piles { draw_outline, draw_plates }
 import ./press { Ink, Press, box, disc }
 import ./scenery
 
 pub fn draw_exhibit(press: Press, rock: Rock, event: Event) {
   exhibit = exhibit_of(rock, event)
-  frame =
-    camera_for_exhibit(exhibit).frame(F64(press.pen.canvas.width), F64(press.pen.canvas.height))
-
-  // However tall the piles are, no line is thinner than a pixel.
-  nib = max(0.7, press.pixel_ratio / frame.scale)
+  marked = event.marked_joint()
+  Layout { frame, close_up } = lay_out(press.sheet(), camera_for_exhibit(exhibit), rock, marked)
   press.run(() => {
+    through(press, frame, () => {
+      scenery.draw_bush(press, frame, 0.0, 0.0)
+      if marked is some(joint) and close_up.first() is some(pane) {
+        draw_leader(press, frame, rock, joint, pane)
+      }
+
+      draw_evidence(press, frame, rock, exhibit, marked)
+    })
+
+    // The joint is a real one, and pink cubes would only darken it.
+    for pane in close_up {
+      draw_pane(press, pane, () => {
+        draw_evidence(press, pane.frame, rock, Exhibit { ..exhibit, pink: [] }, marked)
+      })
+    }
+  })
+}
+
+fn through(press: Press, frame: Frame, draw: fn()) {
+  press.at(0.0, 0.0, () => {
     press.pen.scale(frame.scale, frame.scale)
     press.pen.translate(-frame.left, -frame.top)
-    scenery.draw_bush(press, frame, 0.0, 0.0)
-    scenery.draw_rock(press, rock)
-    draw_plates(press, exhibit.blue, exhibit.pink)
-    if event.marked_joint() is some(joint) { draw_joint(press, rock, joint, nib) }
-    for cube in exhibit.lost { draw_outline(press, cube, 1.6 * nib) }
+    draw()
   })
+}
+
+fn draw_evidence(press: Press, frame: Frame, rock: Rock, exhibit: Exhibit, marked: Joint?) {
+  // However tall the piles are, no line is thinner than a pixel.
+  nib = max(0.7, press.pixel_ratio / frame.scale)
+  scenery.draw_rock(press, rock)
+  draw_plates(press, exhibit.blue, exhibit.pink)
+  if marked is some(joint) { draw_joint(press, rock, joint, nib) }
+  for cube in exhibit.lost { draw_outline(press, cube, 1.6 * nib) }
+}
+
+fn draw_pane(press: Press, pane: Pane, draw: fn()) {
+  Frame { width, height, scale, .. } = pane.frame
+  border = box(0.0, 0.0, width * scale, height * scale)
+  press.at(pane.x, pane.y, () => {
+    press.knock_out(border, margin: 3.0 * press.pixel_ratio)
+    press.inside(border, () => through(press, pane.frame, draw))
+    press.line(border, :blue, 1.5 * press.pixel_ratio)
+  })
+}
+
+// It runs from the joint in the picture to the joint's level in the close-up.
+fn draw_leader(press: Press, frame: Frame, rock: Rock, joint: Joint, pane: Pane) {
+  y = pane.y + pane.frame.height * pane.frame.scale / 2.0
+  leader = Path2D()
+  leader.move_to(F64(joint.right_edge), -summit(rock, joint.level))
+  leader.line_to(frame.left + pane.x / frame.scale, frame.top + y / frame.scale)
+  press.line(leader, :blue, 0.8 * press.pixel_ratio / frame.scale)
 }
 
 // A bar spans the support, and a wedge points at its nearest edge. The plumb line hangs from the

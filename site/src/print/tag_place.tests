@@ -3,21 +3,13 @@ import ../rules/night { Intent }
 import ../rules/rock
 import ./camera { camera_for }
 import ./cubes { pink_cubes }
+import ./helpers as print_helpers { sheets }
 import ./lettering { noise_place }
 
 data Turn { shuffle: u8, then_looks: Bool }
 type Misses = Int where 0 <= it <= 16
 type Turns = List<Turn> where it.size <= 5
 type Cubes = Int where 1 <= it <= 40
-
-// The pictures at the three promised sizes, and on a tall phone and a tablet.
-const sheets = [
-  Sheet { width: 880.0, height: 529.0, pixel_ratio: 1.0 },
-  Sheet { width: 532.0, height: 206.0, pixel_ratio: 1.0 },
-  Sheet { width: 276.0, height: 301.0, pixel_ratio: 1.0 },
-  Sheet { width: 722.0, height: 1120.0, pixel_ratio: 2.0 },
-  Sheet { width: 1480.0, height: 1500.0, pixel_ratio: 2.0 },
-]
 
 fn round(x: F64, height: F64, across: F64, up: F64) -> Area {
   Area { left: x - across, top: -height - up, right: x + across, bottom: up - height }
