@@ -81,19 +81,27 @@ class Tab:
             if is_wanted(message := json.loads(text)):
                 return message
 
+    def resize(self, width, height, pixel_ratio=1):
+        screen = {"width": width, "height": height, "deviceScaleFactor": pixel_ratio}
+        self.call("Emulation.setDeviceMetricsOverride", mobile=False, **screen)
+
+    def load(self, address):
+        self.call("Page.navigate", url=address)
+        self.wait_for(lambda message: message.get("method") == "Page.loadEventFired")
+
+    def run(self, code):
+        reply = self.call("Runtime.evaluate", expression=code, awaitPromise=True, returnByValue=True)
+        return reply["result"].get("value")
+
     def record(self, address, plan, size=(800, 600), best=None):
         """The browser has nothing saved, apart from any `best` on The Loaf."""
-        screen = {"width": size[0], "height": size[1], "deviceScaleFactor": 1, "mobile": False}
-        self.call("Emulation.setDeviceMetricsOverride", **screen)
-        self.call("Page.navigate", url=f"{address}?{best}" if best else address)
-        self.wait_for(lambda message: message.get("method") == "Page.loadEventFired")
-        options = {"awaitPromise": True, "returnByValue": True}
-        reply = self.call("Runtime.evaluate", expression=f"record({json.dumps(plan)})", **options)
-        return reply["result"]["value"]
+        self.resize(*size)
+        self.load(f"{address}?{best}" if best else address)
+        return self.run(f"record({json.dumps(plan)})")
 
 
 @contextlib.contextmanager
-def open_tab():
+def open_tab(more_flags):
     program = (
         os.environ.get("CHROME_PATH")
         or shutil.which("chromium")
@@ -107,7 +115,7 @@ def open_tab():
 
         # Chromium reads from descriptor 3, and writes to 4.
         shell = ["sh", "-c", 'exec "$@" 3<&0 4>&1 </dev/null >/dev/null 2>&1', "sh"]
-        command = [*shell, program, f"--user-data-dir={profile}", *flags]
+        command = [*shell, program, f"--user-data-dir={profile}", *flags, *more_flags]
         with Popen(command, bufsize=0, stdin=PIPE, stdout=PIPE) as chromium:
             try:
                 yield Tab(chromium)
@@ -128,11 +136,18 @@ def serve(folder):
 
 
 @contextlib.contextmanager
-def open_studio(script):
-    """Gives a function that loads the page afresh, after `script`, and calls its `record`."""
+def open_site(script, flags=()):
+    """Gives a tab that runs `script` before each page that it loads, and the site's address."""
     signal.signal(signal.SIGALRM, lambda *_: sys.exit("the page took too long"))
     signal.alarm(300)
     address = serve(os.environ["SITE"])
-    with open_tab() as tab:
+    with open_tab(flags) as tab:
         tab.call("Page.addScriptToEvaluateOnNewDocument", source="{" + CLOCKWORK + script + "}")
+        yield tab, address
+
+
+@contextlib.contextmanager
+def open_studio(script):
+    """Gives a function that loads the page afresh, after `script`, and calls its `record`."""
+    with open_site(script) as (tab, address):
         yield functools.partial(tab.record, address)

@@ -1,0 +1,133 @@
+#!/usr/bin/env python3
+"""Resets the browser's graphics under the built page, and compares it with one that's left alone."""
+from studio import open_site
+
+# These draw the canvas on a GPU, and start that again however often it's crashed.
+FLAGS = """
+    --enable-gpu --use-gl=angle --use-angle=swiftshader --enable-unsafe-swiftshader
+    --ignore-gpu-blocklist --enable-gpu-rasterization --disable-gpu-process-crash-limit
+""".split()
+
+WITNESS = """
+const inks = { "#155fc7": "blue", "#ff4f9a": "pink" }
+const pen = CanvasRenderingContext2D.prototype
+const stage = () => document.querySelector("canvas")
+const texts = query => [...document.querySelectorAll(query)].map(each => each.textContent)
+const next = type => new Promise(done => stage().addEventListener(type, done, { once: true }))
+let is_painting = false, cubes = [], place, take_print, seed = 1
+
+// Every night has the same weather, and nothing is really downloaded.
+crypto.getRandomValues = numbers => {
+  numbers.forEach((_, i) => numbers[i] = seed = seed * 48271 % 2147483647)
+  return numbers
+}
+HTMLAnchorElement.prototype.click = () => {}
+watch(URL, "createObjectURL", (_, [file]) => take_print(file))
+
+// This GPU is slow, so the stage is painted only for a frame that's seen.
+for (const name of ["fill", "stroke", "fillText"]) {
+  const paint = pen[name]
+  pen[name] = function (...args) {
+    if (is_painting || this.canvas != stage()) paint.apply(this, args)
+  }
+}
+
+window.Path2D = class extends Path2D {
+  constructor(outline = "") { super(outline); this.is_cube = outline.startsWith("M-7-9.4H7") }
+}
+watch(pen, "translate", (_, args) => place = args)
+watch(pen, "fill", (context, [path]) => {
+  if (path.is_cube && inks[context.fillStyle]) cubes.push([inks[context.fillStyle], place[0]])
+})
+
+async function digest(file) {
+  return new Uint8Array(await crypto.subtle.digest("SHA-1", await file.arrayBuffer())).join()
+}
+
+function press(label) {
+  const buttons = [...document.querySelectorAll("button")]
+  buttons.find(button => button.textContent.startsWith(label)).click()
+}
+
+Object.assign(window, {
+  begin, pass, hold, press,
+  expect_reset() { [window.lost, window.restored] = ["contextlost", "contextrestored"].map(next) },
+  async drop(...plan) {
+    for (const [shuffle, raise] of plan) {
+      await hold("ArrowRight", shuffle)
+      await hold("Space", raise)
+      await pass(1000)
+    }
+  },
+  async wait_for_verdict() {
+    // The game takes frames of up to a quarter of a second.
+    for (; !texts(".report").length; now += 150) await pass(100)
+  },
+  keep_print() {
+    press("Keep the print")
+    return new Promise(done => take_print = done).then(digest)
+  },
+  async see() {
+    ;[is_painting, cubes] = [true, []]
+    await pass(100)
+    is_painting = false
+    const picture = await digest(await new Promise(done => stage().toBlob(done)))
+    const [[tally], report, [words]] = [".tally", ".report dd", "main"].map(texts)
+    return { picture, cubes, tally, report, words, saved: localStorage.records ?? null }
+  },
+})
+"""
+
+# The first cube lands at 4, and the others at 11 and 13.
+ONE_CUBE = "drop([1100, 1200])"
+THREE_CUBES = "drop([1100, 1200], [900, 1300], [300, 1400])"
+RESET = "reset"
+
+
+def play(tab, address, steps, has_resets):
+    """Gives what each step returned, and what the next frame then showed."""
+    tab.resize(640, 480)
+    tab.load(address)
+    tab.run("begin()")
+    seen = []
+    for step in steps:
+        result = None
+        if step != RESET:
+            result = tab.run(step)
+        elif has_resets:
+            tab.run("expect_reset()")
+            tab.call("Browser.crashGpuProcess")
+            tab.run("restored")
+        seen.append({"result": result, **tab.run("see()")})
+    return seen
+
+
+def compare(tab, address, steps):
+    """Everything has to be as it would have been with no reset, down to the pixel."""
+    calm, troubled = (play(tab, address, steps, has_resets) for has_resets in [False, True])
+    for step, expected, seen in zip(steps, calm, troubled, strict=True):
+        assert seen == expected, (step, [key for key in seen if seen[key] != expected[key]])
+    return troubled
+
+
+def places(frame, ink):
+    return [place for each, place in frame["cubes"] if each == ink]
+
+
+def main():
+    with open_site(WITNESS, FLAGS) as (tab, address):
+        steps = [THREE_CUBES, RESET, RESET, "press('Look'), pass(2500)", "hold('KeyA', 100)"]
+        _, once, twice, look, _, verdict = compare(tab, address, [*steps, "wait_for_verdict()"])
+        for frame in [once, twice]:
+            assert places(frame, "pink") == [0, 0, 0] and places(frame, "blue") == [], frame
+            assert frame["tally"] == "Left 0, right 3, thuds 0", frame
+        assert places(look, "blue") == [4, 11, 13], look
+        assert verdict["report"] == ["60 mm", "3", "3", "0", "1"], verdict
+
+        steps = [ONE_CUBE, "wait_for_verdict()", RESET, "keep_print()", "press('Inquest')", RESET]
+        *_, dawn, _, _, page = compare(tab, address, steps)
+        assert "Adequate." in dawn["words"] and "Page 1 of 1" in page["words"], (dawn, page)
+        assert places(dawn, "blue") == places(page, "blue") == [4], (dawn, page)
+
+
+main()
