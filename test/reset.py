@@ -68,6 +68,8 @@ Object.assign(window, {
     return new Promise(done => take_print = done).then(digest)
   },
   async see() {
+    // Calls left over from unpainted frames could split this one in two, and alter its rounding.
+    stage().getContext("2d").reset()
     ;[is_painting, cubes] = [true, []]
     await pass(100)
     is_painting = false
@@ -81,25 +83,46 @@ Object.assign(window, {
 # The first cube lands at 4, and the others at 11 and 13.
 ONE_CUBE = "drop([1100, 1200])"
 THREE_CUBES = "drop([1100, 1200], [900, 1300], [300, 1400])"
-RESET = "reset"
+
+# These get to every kind of picture, and every way of starting one. A tuple is a change of screen.
+WHOLE_GAME = [
+    ONE_CUBE, (600, 400, 1.25), "press('Look'), pass(900)", "hold('Space', 3000)",
+    "wait_for_verdict()", "keep_print()", "press('Inquest')", "press('Close')", "press('Next rock')",
+]
+
+
+class Reset:
+    """The graphics are reset, and the player takes the step `meanwhile` before they're back."""
+
+    def __init__(self, meanwhile="null"):
+        self.meanwhile = meanwhile
+
+    def __repr__(self):
+        return f"Reset({self.meanwhile!r})"
+
+
+def take(tab, step, has_resets):
+    if isinstance(step, str):
+        return tab.run(step)
+    if isinstance(step, tuple):
+        tab.resize(*step)
+        return tab.run("pass(100)")
+    if has_resets:
+        tab.run("expect_reset()")
+        tab.call("Browser.crashGpuProcess")
+        tab.run("lost")
+    result = take(tab, step.meanwhile, has_resets)
+    if has_resets:
+        tab.run("restored")
+    return result
 
 
 def play(tab, address, steps, has_resets):
     """Gives what each step returned, and what the next frame then showed."""
-    tab.resize(640, 480)
+    tab.resize(576, 360)
     tab.load(address)
     tab.run("begin()")
-    seen = []
-    for step in steps:
-        result = None
-        if step != RESET:
-            result = tab.run(step)
-        elif has_resets:
-            tab.run("expect_reset()")
-            tab.call("Browser.crashGpuProcess")
-            tab.run("restored")
-        seen.append({"result": result, **tab.run("see()")})
-    return seen
+    return [{"result": take(tab, step, has_resets), **tab.run("see()")} for step in steps]
 
 
 def compare(tab, address, steps):
@@ -116,7 +139,7 @@ def places(frame, ink):
 
 def main():
     with open_site(WITNESS, FLAGS) as (tab, address):
-        steps = [THREE_CUBES, RESET, RESET, "press('Look'), pass(2500)", "hold('KeyA', 100)"]
+        steps = [THREE_CUBES, Reset(), Reset(), "press('Look'), pass(2500)", "hold('KeyA', 100)"]
         _, once, twice, look, _, verdict = compare(tab, address, [*steps, "wait_for_verdict()"])
         for frame in [once, twice]:
             assert places(frame, "pink") == [0, 0, 0] and places(frame, "blue") == [], frame
@@ -124,10 +147,13 @@ def main():
         assert places(look, "blue") == [4, 11, 13], look
         assert verdict["report"] == ["60 mm", "3", "3", "0", "1"], verdict
 
-        steps = [ONE_CUBE, "wait_for_verdict()", RESET, "keep_print()", "press('Inquest')", RESET]
-        *_, dawn, _, _, page = compare(tab, address, steps)
+        steps = [ONE_CUBE, "wait_for_verdict()", Reset(), "keep_print()", "press('Inquest')"]
+        *_, dawn, _, _, page = compare(tab, address, [*steps, Reset()])
         assert "Adequate." in dawn["words"] and "Page 1 of 1" in page["words"], (dawn, page)
         assert places(dawn, "blue") == places(page, "blue") == [4], (dawn, page)
+
+        # Whatever is done while the graphics are away comes out the same, and so does what follows.
+        compare(tab, address, [Reset(step) for step in WHOLE_GAME])
 
 
 main()
