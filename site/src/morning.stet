@@ -4,6 +4,7 @@ import ./game
 import ./inquest
 import ./rules/best { announcement }
 import ./rules/inspection { Report, verdict }
+import ./stage { copy_of_scene }
 
 pub view ReportCard(report: Report) {
   <section class="report">
@@ -24,8 +25,7 @@ pub view ReportCard(report: Report) {
 action keep_print() {
   skip if running
 
-  canvas = document.element("canvas#scene")
-  picture = await canvas.blob("image/png") else return
+  picture = await copy_of_scene().blob("image/png") else return
   Files.download(File([picture], "adequate.png"))
 }
 

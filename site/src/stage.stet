@@ -4,7 +4,7 @@ import ./controls
 import ./game
 import ./inquest
 import ./print/exhibit { draw_exhibit }
-import ./print/press { Press }
+import ./print/press { Press, lasting_pen }
 import ./print/scene { draw_scene }
 
 // Finer pixels than this cost time, and the grain would hide them.
@@ -30,6 +30,14 @@ fn animate(canvas: HTMLCanvasElement) {
   }
 }
 
+// The scene is printed again for this, since the stage is blank while the graphics are being reset.
+pub fn copy_of_scene() -> HTMLCanvasElement {
+  stage = document.element("canvas#scene")
+  pen = lasting_pen(F64(stage.width), F64(stage.height))
+  draw_scene(Press(pen, pixel_ratio()), game.night, game.camera, game.line)
+  pen.canvas
+}
+
 fn pixel_ratio() -> F64 { window.device_pixel_ratio.clamp(1.0, finest_pixel_ratio) }
 
 fn fit(canvas: HTMLCanvasElement) {
@@ -52,7 +60,7 @@ live description = {
 }
 
 pub view Stage() {
-  // Starting over prints without waiting for a frame, so Keep the print never finds an exhibit.
+  // Starting over prints without waiting for a frame, so the picture changes with the words.
   task print {
     restart on inquest.is_open
 

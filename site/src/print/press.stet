@@ -185,10 +185,16 @@ fn paper_grain(pixel_ratio: F64) -> CanvasPattern {
 }
 
 fn tiled(size: F64, draw: fn(CanvasRenderingContext2D)) -> CanvasPattern {
-  tile = document.create_element("canvas")
-  tile.width = size
-  tile.height = size
-  pen = tile.get_context("2d") else panic("a new canvas has a 2D context")
+  pen = lasting_pen(size, size)
   draw(pen)
-  pen.create_pattern(tile, "repeat") else panic("a canvas is always ready to be a pattern")
+  pen.create_pattern(pen.canvas, "repeat") else panic("a canvas is always ready to be a pattern")
+}
+
+// The pen of a new canvas that outlasts a reset of the browser's graphics. One that's to be read
+// often is kept in main memory, and not on the GPU.
+pub fn lasting_pen(width: F64, height: F64) -> CanvasRenderingContext2D {
+  canvas = document.create_element("canvas")
+  canvas.width = width
+  canvas.height = height
+  canvas.get_context("2d", will_read_frequently: true) else panic("a new canvas has a 2D context")
 }
