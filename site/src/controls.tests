@@ -1,5 +1,5 @@
 import test_tabs { BrowserTab, css, open_blank_tab, wait }
-import ./helpers { hold, is_on_screen, open_game }
+import ./helpers { hold, is_on_screen, open_game, wait_for_verdict }
 
 with test_tabs
 
@@ -66,6 +66,56 @@ test "Enter holds a focused button, and Space never presses one" {
   tab.focus("Look")
   hold(tab, "space", 1200ms)
   expect cubes_dropped(tab) == "2 cubes"
+}
+
+fn open_on_phone() -> BrowserTab {
+  tab = open_game()
+  tab.resize(390, 844)
+  tab
+}
+
+fn clock(tab: BrowserTab) -> Text { tab.texts(css(".clock b"))[0] }
+
+fn is_looking(tab: BrowserTab) -> Bool { tab.name_of(css("canvas")).contains("faces") }
+
+fn looks_taken(tab: BrowserTab) -> Text {
+  wait_for_verdict(tab)
+  tab.texts(css(".report dd"))[4]
+}
+
+test "a second finger on Look holds back the cube that the first has raised" {
+  set_time_limit(120s)
+  tab = open_on_phone()
+  tab.finger_down("Raise rump", 20.0, 20.0)
+  wait(1200ms)
+  tab.finger_down("Look", 20.0, 20.0, finger: 2)
+  tab.finger_up(finger: 2)
+  expect is_looking(tab) and clock(tab) == "9:30 pm"
+  wait(500ms)
+  tab.finger_up()
+  expect cubes_dropped(tab) == "0 cubes" and looks_taken(tab) == "1"
+}
+
+test "a tap on Look buys one look, beside another finger or alone, once the night has begun" {
+  set_time_limit(120s)
+  tab = open_on_phone()
+  tab.tap("Look")
+  expect clock(tab) == "9:00 pm" and tab.is_visible("Hold Backward to begin.")
+
+  for (place, first_to_lift) in [("Backward", 2), (css("canvas"), 2), ("Backward", 1)] {
+    hold(tab, "left", 2500ms)
+    tab.finger_down(place, 20.0, 20.0)
+    tab.finger_down("Look", 20.0, 20.0, finger: 2)
+    wait(30ms)
+    tab.finger_up(finger: first_to_lift)
+    tab.finger_up(finger: 3 - first_to_lift)
+    expect is_looking(tab)
+  }
+
+  hold(tab, "left", 2500ms)
+  tab.tap("Look")
+  hold(tab, "left", 2500ms)
+  expect looks_taken(tab) == "4"
 }
 
 test "the picture and the buttons fit a phone's screen together" {
