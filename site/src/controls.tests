@@ -79,6 +79,7 @@ fn clock(tab: BrowserTab) -> Text { tab.texts(css(".clock b"))[0] }
 fn is_looking(tab: BrowserTab) -> Bool { tab.name_of(css("canvas")).contains("faces") }
 
 fn looks_taken(tab: BrowserTab) -> Text {
+  hold(tab, "left", 2500ms)
   wait_for_verdict(tab)
   tab.texts(css(".report dd"))[4]
 }
@@ -114,8 +115,48 @@ test "a tap on Look buys one look, beside another finger or alone, once the nigh
 
   hold(tab, "left", 2500ms)
   tab.tap("Look")
-  hold(tab, "left", 2500ms)
   expect looks_taken(tab) == "4"
+}
+
+// Another finger comes down at some `place`, and slides down by `slide` pixels.
+data Thumb { place: Text, slide: F64 }
+
+// What the page shows as Look is pressed, and then once everything has been let go. Space is held
+// throughout, so a look ends as soon as it can, and a long press has time to buy a second.
+fn story_of_look(tab: BrowserTab, thumb: Thumb?, length: Duration, by_key: Bool) -> List<Text> {
+  tab.reload()
+  tab.set_frame_rate(4)
+  tab.key_down("space")
+  if thumb is some(Thumb { place, slide }) {
+    tab.finger_down(place, 10.0, 10.0)
+    tab.finger_move(place, 10.0, 10.0 + slide)
+  }
+
+  wait(1500ms)
+  if by_key { tab.press("l") } else { tab.finger_down("Look", 20.0, 20.0, finger: 2) }
+  pressed = tab.screen()
+  wait(length)
+  if not by_key { tab.finger_up(finger: 2) }
+  if thumb is not none { tab.finger_up() }
+  tab.key_up("space")
+  [pressed, tab.screen()]
+}
+
+// A finger that slides anywhere but on a button is taken over by the browser, to scroll.
+test "a finger on Look does just what L does, wherever another is and however long it stays" {
+  set_time_limit(180s)
+  length = each(0s, 5s)
+  tab = open_on_phone()
+  var thumbs: List<Thumb?> = [none]
+  for place in ["Forward", "Backward", "Raise rump", css("canvas"), css("h1")] {
+    for slide in [0.0, 40.0] { thumbs.push(Thumb { place, slide }) }
+  }
+
+  for thumb in thumbs {
+    story = story_of_look(tab, thumb, length, by_key: true)
+    expect story[0].contains("9:30 pm")
+      and story_of_look(tab, thumb, length, by_key: false) == story
+  }
 }
 
 test "the picture and the buttons fit a phone's screen together" {
