@@ -68,7 +68,14 @@ pub view Buttons() {
   <div class="controls" on.mount={@held = Map<Text, Control>()}>
     for control in Control.all { <HoldButton control={control}/> }
     // A button that's really disabled would swallow the keys while it has the focus.
-    <button aria-label="Look" aria-disabled={not game.night.can_look()} on.click={game.look()}>
+    // A second finger gets no click, nor even a pointer's events if the first has begun to scroll.
+    // Preventing the touch stops a lone finger's click, which could buy another look.
+    <button
+      aria-label="Look"
+      aria-disabled={not game.night.can_look()}
+      on.click={game.look()}
+      on.touchstart.prevent={game.look()}
+    >
       "Look"
       <small><span class="keys">"L key, "</span>"costs {look_cost_ms / ms_per_minute} min"</small>
     </button>
