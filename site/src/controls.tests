@@ -159,6 +159,65 @@ test "a finger on Look does just what L does, wherever another is and however lo
   }
 }
 
+type Pointer = mouse | finger
+
+// Presses for 100 ms at a point of the window, whatever is there.
+fn press_at(tab: BrowserTab, pointer: Pointer, x: F64, y: F64) {
+  page = tab.bounding_box(css("main"))
+  if pointer == :finger {
+    tab.finger_down(css("main"), x - page.x, y - page.y)
+    wait(100ms)
+    tab.finger_up()
+  } else {
+    tab.point_at(css("main"), x - page.x, y - page.y)
+    tab.pointer_down()
+    wait(100ms)
+    tab.pointer_up()
+  }
+}
+
+fn is_waiting_to_begin(tab: BrowserTab) -> Bool {
+  tab.texts(css(".clock b, .caption")) == ["9:00 pm", "Hold Backward to begin."]
+}
+
+test "a double click or tap on Another night or Next rock leaves the new night waiting" {
+  set_time_limit(120s)
+  pointer = each(Pointer.mouse, Pointer.finger)
+  tab = if pointer == :finger { open_on_phone() } else { open_game() }
+  for label in ["Another night", "Next rock"] {
+    hold(tab, "right", 100ms)
+    wait_for_verdict(tab)
+    button = tab.bounding_box(label)
+    for _ in 0..2 {
+      press_at(tab, pointer, button.x + button.width / 2.0, button.y + 20.0)
+      wait(100ms)
+    }
+
+    tab.set_frame_rate(4)
+    wait(20s)
+    expect is_waiting_to_begin(tab)
+    tab.set_frame_rate(10)
+  }
+}
+
+test "after Another night, a press works a second later, and a key at once" {
+  set_time_limit(120s)
+  tab = open_on_phone()
+  hold(tab, "right", 100ms)
+  wait_for_verdict(tab)
+  backward = (0.3 * 390.0, tab.bounding_box("Another night").y + 20.0)
+  press_at(tab, :mouse, backward.0, backward.1)
+  wait(1s)
+  expect is_waiting_to_begin(tab)
+  press_at(tab, :mouse, backward.0, backward.1)
+  expect tab.is_visible("Not a sound in the bush.")
+
+  wait_for_verdict(tab)
+  tab.click("Another night")
+  hold(tab, "right", 100ms)
+  expect tab.is_visible("Not a sound in the bush.")
+}
+
 test "the picture and the buttons fit a phone's screen together" {
   tab = open_game()
   tab.resize(360, 640)
