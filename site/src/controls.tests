@@ -1,5 +1,6 @@
 import test_tabs { BrowserTab, css, open_blank_tab, wait }
 import ./helpers { hold, is_on_screen, open_game, wait_for_verdict }
+import ./rules/rock { Rock }
 
 with test_tabs
 
@@ -215,6 +216,45 @@ test "after Another night, a press works a second later, and a key at once" {
   wait_for_verdict(tab)
   tab.click("Another night")
   hold(tab, "right", 100ms)
+  expect tab.is_visible("Not a sound in the bush.")
+}
+
+// On a phone, picking a rock scrolls the game's buttons under the finger. So each rock is first put
+// at their level. A later press may stray a little from the first.
+test "wherever a night is picked, the rest of a double or triple press doesn't begin it" {
+  set_time_limit(180s)
+  pointer = each(Pointer.mouse, Pointer.finger)
+  tab = open_game()
+  for (width, height) in [(390, 844), (320, 480), (576, 360)] {
+    tab.resize(width, height)
+    for i, label in ["Forward", "Backward", "Raise rump"] {
+      rock = Rock.all[i + 1].title
+      tab.click("The Loaf")
+      wait(1s)
+      button = tab.bounding_box(label)
+      (x, y) = (button.x + button.width / 2.0, button.y + button.height / 2.0)
+      tab.scroll_by(css("html"), 0.0, tab.bounding_box(rock).y + 20.0 - y)
+      for stray in [0.0, 12.0, -12.0] {
+        press_at(tab, pointer, x + stray, y)
+        wait(100ms)
+      }
+
+      wait(1s)
+      expect tab.attribute(rock, "aria-pressed") == "true" and is_waiting_to_begin(tab)
+
+      // The same press, once it's meant.
+      press_at(tab, pointer, x, y)
+      expect tab.is_visible("Not a sound in the bush.")
+    }
+  }
+}
+
+test "a quick press is heard if it's far from the click that picked the night" {
+  tab = open_game()
+  tab.click("The Bishop")
+  tab.hover("Backward")
+  tab.pointer_down()
+  wait(100ms)
   expect tab.is_visible("Not a sound in the bush.")
 }
 
