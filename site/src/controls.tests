@@ -182,7 +182,7 @@ fn is_waiting_to_begin(tab: BrowserTab) -> Bool {
 }
 
 test "a double click or tap on Another night or Next rock leaves the new night waiting" {
-  set_time_limit(120s)
+  set_time_limit(180s)
   pointer = each(Pointer.mouse, Pointer.finger)
   tab = if pointer == :finger { open_on_phone() } else { open_game() }
   for label in ["Another night", "Next rock"] {

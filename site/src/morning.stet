@@ -1,9 +1,11 @@
 // What the page shows once the inspector has spoken.
 import browser
+import ./controls
 import ./game
 import ./inquest
 import ./rules/best { announcement }
 import ./rules/inspection { Report, verdict }
+import ./rules/rock { Rock }
 import ./stage { copy_of_scene }
 
 pub view ReportCard(report: Report) {
@@ -29,16 +31,21 @@ action keep_print() {
   Files.download(File([picture], "adequate.png"))
 }
 
+fn start_on(rock: Rock, click: PointerEvent) {
+  game.pick(rock)
+  controls.ignore_rest_of(click)
+}
+
 pub view Choices() {
   live rock = game.night.world.rock
   live is_after_inquest = inquest.sitting == :closed
 
   <ButtonRow>
-    <button class="again" autofocus={not @is_after_inquest} on.click={game.pick(@rock)}>
+    <button class="again" autofocus={not @is_after_inquest} on.click={start_on(@rock, event)}>
       "Another night"
     </button>
     if @rock.next() is some(next) {
-      <button on.click={game.pick(next)}>"Next rock"</button>
+      <button on.click={start_on(next, event)}>"Next rock"</button>
     }
     <button on.click={keep_print()}>"Keep the print"</button>
     if game.night.world.landed > 0 {

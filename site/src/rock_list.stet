@@ -1,13 +1,16 @@
 // The choice of rocks. Picking one starts a new night on it, or asks if there are cubes to lose.
+import ./controls
 import ./game
 import ./question { show_game }
 import ./records
 import ./rules/rock { Rock, weather_on }
 
 // Asking scrolls nothing, so a second click finds the same rock.
-fn choose(rock: Rock) {
+fn choose(rock: Rock, click: PointerEvent) {
   game.pick(rock)
-  if game.question is none { show_game() }
+  if game.question is not none { return }
+  controls.ignore_rest_of(click)
+  show_game()
 }
 
 pub view RockList() {
@@ -17,7 +20,7 @@ pub view RockList() {
     <h2>"Tonight's rock"</h2>
     <div>
       for rock in Rock.all {
-        <button aria-pressed={rock == @chosen} on.click={choose(rock)}>
+        <button aria-pressed={rock == @chosen} on.click={choose(rock, event)}>
           {rock.title}
           if records.best_on(rock) is some(height) { <small>" best {height} mm"</small> }
         </button>
