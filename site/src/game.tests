@@ -1,5 +1,5 @@
 import test_tabs { BrowserTab, css, wait }
-import ./helpers { hold, open_game, play, wait_for_dawn, wait_for_verdict }
+import ./helpers { hold, is_on_screen, open_game, play, wait_for_dawn, wait_for_verdict }
 
 with test_tabs
 
@@ -64,6 +64,27 @@ test "the tag counts down to beaten, and the report says by how much" {
   expect tag(tab) == "Best 80 mm: 5 more"
 }
 
+// Whether the stage has these words, the measurement, the picture and four buttons, all on screen.
+fn shows_verdict(tab: BrowserTab, words: Str, width: Int, height: Int) -> Bool {
+  parts = [css("canvas"), css(".caption"), css(".stage *", text: words), css(".choices button")]
+  parts.all(part => is_on_screen(tab, part, width, height)) and tab.count(parts[3]) == 4
+}
+
+test "a new best is in view at the verdict, and again after an inquest" {
+  set_time_limit(120s)
+  tab = open_with_best(60)
+  play(tab, upright)
+  wait_for_verdict(tab)
+  for (width, height) in [(390, 844), (320, 480), (576, 360), (1280, 720)] {
+    tab.resize(width, height)
+    expect shows_verdict(tab, "A new best, by 20 mm.", width, height)
+    tab.press_in("Inquest", "enter")
+    expect not tab.has_text(css(".stage"), "new best")
+    tab.press("escape")
+    expect shows_verdict(tab, "A new best, by 20 mm.", width, height)
+  }
+}
+
 test "matching the line isn't enough" {
   set_time_limit(120s)
   tab = open_with_best(60)
@@ -76,6 +97,8 @@ test "matching the line isn't enough" {
   }
 
   expect tag(tab) == "" and outcome(tab) == ["60 mm"]
+  expect not tab.has_text(css("main"), "new best")
+  expect tab.texts(css(".thought")) == ["“Adequate! Wait until Mother hears.”"]
 }
 
 test "a collapse that's seen starts the count again" {
