@@ -7,6 +7,13 @@ with test_tabs
 const upright: List<(Int, Int)> = [(1000, 1100), (400, 800), (300, 800), (1100, 1200)]
 const leaning: List<(Int, Int)> = [(1100, 1200), (900, 1300), (300, 1400)]
 
+// All twenty of these land at 0.
+const perfect: List<(Int, Int)> = [
+  (1000, 1100), (400, 1000), (900, 1500), (200, 900), (600, 1000), (1000, 1000), (0, 1600),
+  (100, 1400), (1000, 1400), (200, 1200), (1000, 1100), (400, 1200), (600, 1600), (0, 2900),
+  (100, 2300), (100, 1200), (1100, 1300), (200, 1300), (800, 1700), (400, 1700),
+]
+
 fn open_with_best(best: Int) -> BrowserTab {
   tab = open_game()
   set_best(tab, best)
@@ -82,6 +89,29 @@ test "a new best is in view at the verdict, and again after an inquest" {
     expect not tab.has_text(css(".stage"), "new best")
     tab.press("escape")
     expect shows_verdict(tab, "A new best, by 20 mm.", width, height)
+  }
+}
+
+// These figures are as long as any. The sizes lie on both sides of each change of layout.
+test "the whole verdict is announced once, and can be read on a screen of any shape" {
+  set_time_limit(180s)
+  tab = open_with_best(20)
+  play(tab, perfect)
+  wait_for_verdict(tab)
+  words = "A new best, by 380 mm."
+  expect outcome(tab) == ["400 mm", words]
+  announced = tab.texts(css("[role=status], [role=alert], [aria-live]")).filter(it => it != "")
+  expect announced == ["The inspector measures 400 mm, and says, “Adequate.” {words}"]
+
+  for width in [320, 390, 575, 576, 895, 896, 1280] {
+    for height in [360, 463, 464, 480, 591, 592, 720, 751, 752, 844] {
+      if width < 576 and height < 480 { continue }
+      tab.resize(width, height)
+      expect shows_verdict(tab, words, width, height)
+      expect not tab.overflows_horizontally(css("html, .caption"))
+      boxes = tab.bounding_boxes(css(".gauges, canvas, .captions > :not(.sr-only), .choices"))
+      expect boxes.all(box => boxes.count(other => box.overlaps(other)) == 1)
+    }
   }
 }
 
