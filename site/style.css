@@ -114,6 +114,8 @@ progress::-moz-progress-bar { border-radius: 0; background: var(--blue) }
 
 .caption { color: var(--blue); font: 700 1.15rem / 1.3 var(--font-heading) }
 .caption small { color: inherit; font: 400 1rem var(--font-sans) }
+.caption b { display: block; font: inherit }
+.caption:has(b) { line-height: 1.15 }
 .thought { color: var(--pink-text); font-size: 1.2rem; font-style: italic }
 .findings { font-size: 1.2rem }
 .findings b { margin-left: 0.6em; color: var(--blue) }

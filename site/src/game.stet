@@ -3,7 +3,7 @@ import ./audio
 import ./inquest
 import ./print/camera { camera_for }
 import ./records
-import ./rules/best { Best }
+import ./rules/best { Best, announcement }
 import ./rules/inspection { Report, inspect, verdict_ms }
 import ./rules/motion { step_ms }
 import ./rules/night { Intent, Night }
@@ -26,6 +26,7 @@ pub live question: Rock? = if @night.is_at_stake() { @proposed } else { none }
 
 // This is none until the inspector has spoken.
 pub live report: Report? = if @night.morning_ms >= verdict_ms { inspect(@night) } else { none }
+pub live new_best: Text? = if @report is some(report) { announcement(report, @line) } else { none }
 
 // This doesn't wait for the inspector, since the player may not.
 task keep_record {

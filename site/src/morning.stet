@@ -3,7 +3,6 @@ import browser
 import ./controls
 import ./game
 import ./inquest
-import ./rules/best { announcement }
 import ./rules/inspection { Report, verdict }
 import ./rules/rock { Rock }
 import ./stage { copy_of_scene }
@@ -18,7 +17,7 @@ pub view ReportCard(report: Report) {
       <div><dt>"Cubes elsewhere"</dt><dd>{report.fallen}</dd></div>
       <div><dt>"Looks taken"</dt><dd>{report.looks}</dd></div>
     </dl>
-    if announcement(report, game.line) is some(words) { <p class="new-best">{words}</p> }
+    if game.new_best is some(words) { <p class="new-best">{words}</p> }
     <p class="remark">{report.remark()}</p>
     <p class="stamp">{verdict}</p>
   </section>

@@ -42,6 +42,7 @@ pub view Captions() {
         }
       } else if game.report is some(report) {
         "The inspector measures {report.height} mm, and says, “{verdict}”"
+        if game.new_best is some(words) { " " <b>{words}</b> }
       } else if game.night.last_landing is some(landing) {
         <Heard cube={game.night.world.landed} landing={landing}/>
       } else if game.night.has_begun() {
@@ -52,7 +53,7 @@ pub view Captions() {
     </p>
     if inquest.is_open {
       <Findings/>
-    } else {
+    } else if game.new_best is none {
       <p class="thought">"“{thought(game.night, game.let_go_early)}”"</p>
     }
     // The tally and the tag are printed in the picture, where a screen reader can't get at them.
