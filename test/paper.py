@@ -1,5 +1,7 @@
 #!/usr/bin/env python3
 """Takes pictures of the built page's whole window, and looks for where the paper stops."""
+import itertools
+
 from studio import open_site
 
 PAPER = "247,239,221"
@@ -50,6 +52,14 @@ def main():
                 tab.resize(width, height)
                 assert tab.run("places()") == places, (width, height, tab.run("places()"))
                 colors = colors_in(tab, [0, 0, 1, 1], [0, height - 1, width, 1])
+                assert colors == [PAPER], (scheme, width, height, colors)
+
+            # These have each layout, in windows that the game overflows, fills and falls short of.
+            for width, height in itertools.product([320, 700, 1280, 3000], [360, 720, 2400]):
+                tab.resize(width, height)
+                tab.run("scrollTo(0, document.documentElement.scrollHeight)")
+                edges = [0, 0, 1, height], [width - 1, 0, 1, height], [0, height - 1, width, 1]
+                colors = colors_in(tab, *edges)
                 assert colors == [PAPER], (scheme, width, height, colors)
 
 
