@@ -16,8 +16,10 @@
   color-scheme: only light;
 }
 
+/* The body ends with the game, which may be short of the window's foot. */
+html, body { background: var(--paper) }
+
 body {
-  background: var(--paper);
   color: var(--overprint);
   font-size: 1.0625rem;
   line-height: 1.35;
