@@ -168,6 +168,9 @@ def main():
         assert lined["frames"][-1]["said"] == "Best 60 mm: beaten", lined["frames"][-1]
         for with_line, without in zip(lined.pop("frames"), plain.pop("frames"), strict=True):
             assert take_apart(with_line)[3] == without["sheet"], (with_line, without)
+
+        # The new best is all that the verdict gains, and it's only in the caption.
+        plain["verdict"]["caption"] += " A new best, by 20 mm."
         assert lined == plain and plain["saved"] == '{"heights":{"loaf":80}}', (lined, plain)
 
 
