@@ -1,18 +1,13 @@
 import test_tabs { BrowserTab, css, wait }
-import ./helpers { hold, is_on_screen, open_game, play, wait_for_dawn, wait_for_verdict }
+import ./helpers { drop_cube, hold, is_on_screen, open_game, play, wait_for_dawn, wait_for_verdict }
+import ./plays { cubes_at }
 
 with test_tabs
 
-// These land at 0, 1, -1 and 0, and these at 4, 11 and 13.
-const upright: List<(Int, Int)> = [(1000, 1100), (400, 800), (300, 800), (1100, 1200)]
-const leaning: List<(Int, Int)> = [(1100, 1200), (900, 1300), (300, 1400)]
+const upright = cubes_at([0, 1, -1, 0])
 
-// All twenty of these land at 0.
-const perfect: List<(Int, Int)> = [
-  (1000, 1100), (400, 1000), (900, 1500), (200, 900), (600, 1000), (1000, 1000), (0, 1600),
-  (100, 1400), (1000, 1400), (200, 1200), (1000, 1100), (400, 1200), (600, 1600), (0, 2900),
-  (100, 2300), (100, 1200), (1100, 1300), (200, 1300), (800, 1700), (400, 1700),
-]
+// The last of these brings them all down.
+const doomed = cubes_at([4, 11, 13, 14])
 
 fn open_with_best(best: Int) -> BrowserTab {
   tab = open_game()
@@ -36,7 +31,7 @@ fn outcome(tab: BrowserTab) -> List<Text> {
 test "a rock's first height is no new best, but is the next night's line" {
   set_time_limit(120s)
   tab = open_game()
-  play(tab, leaning)
+  play(tab, doomed[..3])
   wait_for_dawn(tab)
   wait(1s)
   expect tag(tab) == ""
@@ -96,7 +91,7 @@ test "a new best is in view at the verdict, and again after an inquest" {
 test "the whole verdict is announced once, and can be read on a screen of any shape" {
   set_time_limit(180s)
   tab = open_with_best(20)
-  play(tab, perfect)
+  play(tab, cubes_at(List.filled(20, 0)))
   wait_for_verdict(tab)
   words = "A new best, by 380 mm."
   expect outcome(tab) == ["400 mm", words]
@@ -134,13 +129,14 @@ test "matching the line isn't enough" {
 test "a collapse that's seen starts the count again" {
   set_time_limit(120s)
   tab = open_with_best(60)
-  play(tab, leaning)
-  hold(tab, "right", 900ms)
-  hold(tab, "space", 1700ms)
+  play(tab, doomed[..3])
+  (shuffle_ms, raise_ms) = doomed[3]
+  hold(tab, "right", Duration.from_ms(shuffle_ms))
+  hold(tab, "space", Duration.from_ms(raise_ms))
   tab.press("l")
   wait(3s)
   expect tag(tab) == "Best 60 mm: 4 more"
-  play(tab, [(0, 1200)])
+  drop_cube(tab)
   expect tag(tab) == "Best 60 mm: 3 more"
   wait_for_verdict(tab)
   expect outcome(tab) == ["20 mm"] and tab.is_visible("The Loaf best 60 mm")
@@ -149,7 +145,7 @@ test "a collapse that's seen starts the count again" {
 test "a collapse that isn't seen leaves the tag beaten until dawn, and is no new best" {
   set_time_limit(120s)
   tab = open_with_best(60)
-  play(tab, leaning + [(900, 1700)])
+  play(tab, doomed)
   expect tab.texts(css(".caption"))[0].ends_with("a great many thuds.")
   expect tag(tab) == "Best 60 mm: beaten"
   wait_for_dawn(tab)

@@ -1,5 +1,6 @@
 // Steps and questions that the page's tests share.
 import test_tabs { BrowserTab, TestColor, becomes_true, css, open_tab, wait }
+import ./plays { Drop }
 import ./rules/hearing { Sound }
 import ./speaker { Speaker }
 
@@ -24,27 +25,22 @@ pub fn hold(tab: BrowserTab, key: Str, time: Duration) {
   tab.key_up(key)
 }
 
-pub fn drop_cube(tab: BrowserTab, shuffle: Duration = 0s) {
+// Shuffles backward, raises the rump, lets go, and waits for the cube to land.
+pub fn drop_cube(tab: BrowserTab, shuffle: Duration = 0s, raise: Duration = 1200ms) {
   hold(tab, "right", shuffle)
-  hold(tab, "space", 1200ms)
+  hold(tab, "space", raise)
   wait(1s)
 }
 
-// Each cube is how many milliseconds to shuffle backward, and then to hold Space.
-pub fn play(tab: BrowserTab, cubes: [(Int, Int)]) {
-  for (shuffle, raise) in cubes {
-    hold(tab, "right", Duration.from_ms(shuffle))
-    hold(tab, "space", Duration.from_ms(raise))
-    wait(1s)
+pub fn play(tab: BrowserTab, drops: [Drop]) {
+  for (shuffle_ms, raise_ms) in drops {
+    drop_cube(tab, shuffle: Duration.from_ms(shuffle_ms), raise: Duration.from_ms(raise_ms))
   }
 }
 
-// Without a shuffle, each cube goes wide to the left.
+// Without a shuffle, each cube goes wide to the left. Two seconds raise the rump over any pile.
 pub fn miss(tab: BrowserTab, count: Int) {
-  for _ in 0..count {
-    hold(tab, "space", 2s)
-    wait(1s)
-  }
+  for _ in 0..count { drop_cube(tab, raise: 2s) }
 }
 
 pub fn miss_and_look_at_once(tab: BrowserTab) {

@@ -2,6 +2,7 @@ import test_tabs { BrowserTab, becomes_true, css, wait }
 import ./helpers {
   SilentSpeaker, hold, is_on_screen, miss, miss_and_look_at_once, open_game, play, wait_for_verdict,
 }
+import ./plays { cubes_at }
 import ./speaker { Speaker }
 
 with test_tabs
@@ -29,7 +30,7 @@ fn read_to_the_end(tab: BrowserTab) -> List<Text> {
 test "the inquest shows how a Click brought down four cubes" {
   set_time_limit(120s)
   tab = open_game()
-  play(tab, [(1100, 1200), (900, 1300), (300, 1400), (900, 1700)])
+  play(tab, cubes_at([4, 11, 13, 14]))
   expect not tab.is_visible("Inquest")
   open_at_dawn(tab)
   expect read_to_the_end(tab) == [
@@ -53,7 +54,7 @@ test "the inquest shows how a Click brought down four cubes" {
 test "Worst moment goes to the first of two equal collapses" {
   set_time_limit(120s)
   tab = open_game()
-  play(tab, [(1000, 1200), (400, 1300), (300, 1400), (200, 1300), (1100, 1700)])
+  play(tab, cubes_at([0, -6, -14, 6, 14]))
   open_at_dawn(tab)
   expect page(tab).ends_with("Page 1 of 5 | 0 mm | 10.0 mm to spare")
   tab.click("Worst moment")
@@ -67,7 +68,7 @@ test "Worst moment goes to the first of two equal collapses" {
 test "a look has a page, and there's no Worst moment if nothing fell" {
   set_time_limit(120s)
   tab = open_game()
-  play(tab, [(1100, 1200), (700, 1800)])
+  play(tab, cubes_at([4, 12]))
   tab.press("l")
   hold(tab, "left", 2500ms)
   open_at_dawn(tab)
@@ -185,7 +186,7 @@ test "an inquest's picture, words and buttons are in view together, on a screen 
   set_time_limit(180s)
   tab = open_game()
   tab.resize(320, 480)
-  play(tab, [(1100, 1200), (900, 1300), (300, 1400), (900, 1700)])
+  play(tab, cubes_at([4, 11, 13, 14]))
   miss(tab, 8)
   wait_for_verdict(tab)
   expect not tab.overflows_horizontally(css(".controls button"))

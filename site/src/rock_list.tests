@@ -29,8 +29,7 @@ test "Enter on the rock that was picked only asks, and the night goes on" {
   expect tab.texts(css(".believed, .clock b")) == ["Believed: 3 cubes", "9:30 pm"]
   expect tab.texts(css(".question p")) == ["Start again on The Bishop?"]
 
-  hold(tab, "space", 2s)
-  wait(1s)
+  drop_cube(tab, raise: 2s)
   expect tab.texts(css(".believed, .clock b")) == ["Believed: 4 cubes", "9:40 pm"]
   expect tab.texts(css(".question button")) == ["Keep stacking", "Abandon"]
   tab.press("escape")
