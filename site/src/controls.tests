@@ -1,5 +1,5 @@
 import test_tabs { BrowserTab, css, open_blank_tab, wait }
-import ./helpers { hold, is_on_screen, open_game, wait_for_verdict }
+import ./helpers { hold, is_on_screen, open_game, screen_sizes, wait_for_verdict }
 import ./rules/rock { Rock }
 
 with test_tabs
@@ -283,23 +283,19 @@ test "on a small screen, the page opens with the whole game in view" {
   expect tab.count(css(game_parts)) == 9 and is_on_screen(tab, css(game_parts), width, height)
 }
 
-// The sizes lie on both sides of each change of layout. A narrow screen is an upright one.
 test "without scrolling, the whole game is on a screen of any shape, with a picture of full size" {
   set_time_limit(120s)
   tab = open_game()
-  for width in [320, 400, 575, 576, 700, 895, 896, 1920] {
-    for height in [360, 400, 463, 464, 480, 540, 591, 592, 751, 752, 1200] {
-      if width < 576 and height < 480 { continue }
-      tab.resize(width, height)
-      expect is_on_screen(tab, css(game_parts), width, height)
-      expect not tab.overflows_horizontally(css("html"))
+  for (width, height) in screen_sizes() {
+    tab.resize(width, height)
+    expect is_on_screen(tab, css(game_parts), width, height)
+    expect not tab.overflows_horizontally(css("html"))
 
-      picture = tab.bounding_box(css("canvas"))
-      expect picture.height > 160.0
-      if width >= 896 { continue }
-      least_height = if width < 576 { max(height - 291, 297) } else { max(height - 263, 197) }
-      expect picture.width > F64(width - 29) and picture.height > F64(least_height)
-    }
+    picture = tab.bounding_box(css("canvas"))
+    expect picture.height > 160.0
+    if width >= 896 { continue }
+    least_height = if width < 576 { max(height - 291, 297) } else { max(height - 263, 197) }
+    expect picture.width > F64(width - 29) and picture.height > F64(least_height)
   }
 }
 

@@ -1,5 +1,8 @@
 import test_tabs { BrowserTab, css, wait }
-import ./helpers { drop_cube, hold, is_on_screen, open_game, play, wait_for_dawn, wait_for_verdict }
+import ./helpers {
+  are_apart, drop_cube, hold, is_on_screen, open_game, play, screen_sizes, wait_for_dawn,
+  wait_for_verdict,
+}
 import ./plays { cubes_at }
 
 with test_tabs
@@ -87,7 +90,7 @@ test "a new best is in view at the verdict, and again after an inquest" {
   }
 }
 
-// These figures are as long as any. The sizes lie on both sides of each change of layout.
+// These figures are as long as any.
 test "the whole verdict is announced once, and can be read on a screen of any shape" {
   set_time_limit(180s)
   tab = open_with_best(20)
@@ -98,15 +101,11 @@ test "the whole verdict is announced once, and can be read on a screen of any sh
   announced = tab.texts(css("[role=status], [role=alert], [aria-live]")).filter(it => it != "")
   expect announced == ["The inspector measures 400 mm, and says, “Adequate.” {words}"]
 
-  for width in [320, 390, 575, 576, 895, 896, 1280] {
-    for height in [360, 463, 464, 480, 591, 592, 720, 751, 752, 844] {
-      if width < 576 and height < 480 { continue }
-      tab.resize(width, height)
-      expect shows_verdict(tab, words, width, height)
-      expect not tab.overflows_horizontally(css("html, .caption"))
-      boxes = tab.bounding_boxes(css(".gauges, canvas, .captions > :not(.sr-only), .choices"))
-      expect boxes.all(box => boxes.count(other => box.overlaps(other)) == 1)
-    }
+  for (width, height) in screen_sizes() {
+    tab.resize(width, height)
+    expect shows_verdict(tab, words, width, height)
+    expect not tab.overflows_horizontally(css("html, .caption"))
+    expect are_apart(tab, css(".gauges, canvas, .captions > :not(.sr-only), .choices"))
   }
 }
 

@@ -61,6 +61,20 @@ pub fn wait_for_verdict(tab: BrowserTab) {
   tab.set_frame_rate(10)
 }
 
+// These lie on both sides of each change of layout. A narrow screen is an upright one.
+pub fn screen_sizes() -> List<(Int, Int)> {
+  widths = [320, 390, 400, 575, 576, 700, 895, 896, 1280, 1920]
+  heights = [360, 400, 463, 464, 480, 540, 591, 592, 720, 751, 752, 844, 1200]
+  widths
+    .flat_map(width => heights.map(height => (width, height)))
+    .filter(((width, height)) => width >= 576 or height >= 480)
+}
+
+pub fn are_apart(tab: BrowserTab, target: Str) -> Bool {
+  boxes = tab.bounding_boxes(target)
+  boxes.all(box => boxes.count(other => box.overlaps(other)) == 1)
+}
+
 pub fn is_on_screen(tab: BrowserTab, target: Str, width: Int, height: Int) -> Bool {
   boxes = tab.bounding_boxes(target)
   not boxes.is_empty() and boxes.all(box => {

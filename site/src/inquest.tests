@@ -1,6 +1,7 @@
 import test_tabs { BrowserTab, becomes_true, css, wait }
 import ./helpers {
-  SilentSpeaker, hold, is_on_screen, miss, miss_and_look_at_once, open_game, play, wait_for_verdict,
+  SilentSpeaker, are_apart, hold, is_on_screen, miss, miss_and_look_at_once, open_game, play,
+  screen_sizes, wait_for_verdict,
 }
 import ./plays { cubes_at }
 import ./speaker { Speaker }
@@ -180,8 +181,7 @@ test "the print is the same after an inquest as before it" {
   expect tab.downloads()[0] == tab.downloads()[1]
 }
 
-// The fourth cube has the longest caption of all. The sizes lie on both sides of each change of
-// layout.
+// The fourth cube has the longest caption of all.
 test "an inquest's picture, words and buttons are in view together, on a screen of any shape" {
   set_time_limit(180s)
   tab = open_game()
@@ -202,15 +202,11 @@ test "an inquest's picture, words and buttons are in view together, on a screen 
   for (pages, label) in [(0, "Page 4 of 12"), (8, "Page 12 of 12")] {
     for _ in 0..pages { tab.press("right") }
     expect tab.is_visible(label)
-    for width in [320, 575, 576, 895, 896, 1280] {
-      for height in [360, 464, 480, 592, 720, 752] {
-        if width < 576 and height < 480 { continue }
-        tab.resize(width, height)
-        expect is_on_screen(tab, parts, width, height)
-        expect not tab.overflows_horizontally(css("html, .controls button"))
-        boxes = tab.bounding_boxes(parts)
-        expect boxes.all(box => boxes.count(other => box.overlaps(other)) == 1)
-      }
+    for (width, height) in screen_sizes() {
+      tab.resize(width, height)
+      expect is_on_screen(tab, parts, width, height)
+      expect not tab.overflows_horizontally(css("html, .controls button"))
+      expect are_apart(tab, parts)
     }
   }
 }
