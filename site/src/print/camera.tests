@@ -1,13 +1,7 @@
-import ../rules/helpers { drop_after, spend }
-import ../rules/night { Intent }
+import ../rules/helpers { Turns, drop_after, play_to_the_end, spend, take_turn }
 import ./cubes { exhibit_of }
 import ./lettering { noise_place }
 import ../rules/rock
-
-data Turn { shuffle: u8, then_looks: Bool }
-
-// Any more might not fit in a night.
-type Turns = List<Turn> where it.size <= 8
 
 // With its point, its tilt and its margin, a sign reaches 45 mm sideways and 18 mm up or down.
 fn expect_all_in_view(night: Night) {
@@ -30,13 +24,12 @@ test "the camera takes in both piles' width and any sign, from dusk to dawn" (
   var night = Night(rock)
   drop_after(edit night, shuffle_ms: 1200)
   for turn in turns {
-    drop_after(edit night, shuffle_ms: 300 + Int(turn.shuffle))
-    if turn.then_looks { night.look() }
+    take_turn(edit night, turn, :steady)
     spend(edit night, 500)
     expect_all_in_view(night)
   }
 
-  while not night.is_over() { spend(edit night, 1000, Intent { shuffle: :left }) }
+  play_to_the_end(edit night)
   expect_all_in_view(night)
 }
 
@@ -46,8 +39,7 @@ test "each page of an inquest takes in the whole rock and every cube" (
 ) {
   var night = Night(rock)
   for turn in turns {
-    drop_after(edit night, shuffle_ms: 6 * Int(turn.shuffle))
-    if turn.then_looks { night.look() }
+    take_turn(edit night, turn, :wild)
     spend(edit night, 500)
   }
 

@@ -1,5 +1,5 @@
 import ../rules/night { Intent, stare_ms }
-import ../rules/helpers { drop_after, spend }
+import ../rules/helpers { drop_after, hit_and_miss, raising, spend }
 import ./camera { Frame, camera_for }
 
 type Shuffles = List<u8> where it.size <= 8
@@ -17,8 +17,7 @@ test "a look shows the illusion, and ends with the inks in register" (
   night.look()
   spend(edit night, 1000)
   expect impression.blue_strength(night) == 1.0 and impression.drift(night) > 0.0
-  expect pink_cubes(night).filter(cube => cube.strength > 0.0).map(cube => cube.x)
-    == List.filled(shuffles.size + 1, 0.0)
+  expect pink_cubes(night).map(cube => cube.x) == List.filled(shuffles.size + 1, 0.0)
 
   // The player is already trying to turn away again.
   spend(edit night, stare_ms - 1005, Intent { shuffle: :right })
@@ -48,12 +47,7 @@ test "for a look's first second, the pink cubes do just what they'd have done un
 }
 
 test "with its back turned, a hit and a miss leave the same picture" {
-  var hit = Night(:loaf), miss = Night(:loaf)
-  drop_after(edit hit, shuffle_ms: 1100)
-  drop_after(edit miss, shuffle_ms: 0)
-  spend(edit hit, 1000)
-  spend(edit miss, 1000)
-  expect hit.world.pile.cubes.size == 1 and miss.world.pile.cubes.size == 0
+  (hit, miss) = hit_and_miss()
   for night in [hit, miss] {
     expect pink_cubes(night) == [Cube { x: 0.0, height: 44.0 }]
     expect impression.blue_strength(night) == 0.0 and impression.mood(night) == :smug
@@ -100,10 +94,10 @@ test "later misses change neither the fallen cubes that were seen, nor the camer
   var busy = Night(play.rock)
   for shuffle_ms in play.rounds() { drop_after(edit busy, shuffle_ms: shuffle_ms) }
   busy.look()
-  spend(edit busy, stare_ms, Intent { is_raising: true })
+  spend(edit busy, stare_ms, raising)
   var idle = copy busy
   for _ in 0..100 {
-    spend(edit busy, 50, Intent { is_raising: true })
+    spend(edit busy, 50, raising)
     spend(edit idle, 50)
     if busy.wombat.is_ready() { expect busy.release() }
     seen = pink_cubes(busy)[busy.memory.cubes.size..][..busy.memory.fallen]
@@ -146,7 +140,7 @@ fn percent_showing(cubes: [Cube], index: Int, frame: Frame) -> Int {
 test "twelve cubes that are dropped without shuffling can be counted on the ground" {
   var night = Night(:loaf)
   for _ in 0..12 {
-    spend(edit night, 2000, Intent { is_raising: true })
+    spend(edit night, 2000, raising)
     expect night.release()
     spend(edit night, 1000)
   }

@@ -1,14 +1,14 @@
-import ../rules/helpers { drop_after, spend }
-import ../rules/night { Intent }
+import ../rules/helpers { Turn, drop_after, hit_and_miss, play_to_the_end, take_turn }
 import ../rules/rock
 import ./camera { camera_for }
 import ./cubes { pink_cubes }
 import ./helpers as print_helpers { sheets }
 import ./lettering { noise_place }
 
-data Turn { shuffle: u8, then_looks: Bool }
+// Together, any more of these might not fit in a night.
 type Misses = Int where 0 <= it <= 16
-type Turns = List<Turn> where it.size <= 5
+type FewTurns = List<Turn> where it.size <= 5
+
 type Cubes = Int where 1 <= it <= 40
 
 fn round(x: F64, height: F64, across: F64, up: F64) -> Area {
@@ -41,30 +41,23 @@ test "the tag is in view, near its line and clear of the rest, from dusk to dawn
   rock: rock.Rock,
   best: Cubes,
   misses: Misses,
-  turns: Turns,
+  turns: FewTurns,
 ) {
   set_time_limit(120s)
   var night = Night(rock)
   expect_clear(night, 20 * best)
   for _ in 0..misses { drop_after(edit night) }
   for turn in turns {
-    drop_after(edit night, shuffle_ms: 6 * Int(turn.shuffle))
-    spend(edit night, 2000)
-    if turn.then_looks { night.look() }
+    take_turn(edit night, turn, :wild, least_pause_ms: 2000)
     expect_clear(night, 20 * best)
   }
 
-  while not night.is_over() { spend(edit night, 1000, Intent { shuffle: :left }) }
+  play_to_the_end(edit night)
   expect_clear(night, 20 * best)
 }
 
 test "the tag's place doesn't give the real pile away" {
-  var hit = Night(:loaf), miss = Night(:loaf)
-  drop_after(edit hit, shuffle_ms: 1100)
-  drop_after(edit miss)
-  spend(edit hit, 1000)
-  spend(edit miss, 1000)
-  expect hit.world.pile.cubes.size == 1 and miss.world.pile.cubes.size == 0
+  (hit, miss) = hit_and_miss()
   for sheet in sheets {
     frame = camera_for(hit).frame(sheet.width, sheet.height)
     expect place_tag(sheet, frame, hit, 20) == place_tag(sheet, frame, miss, 20)

@@ -1,9 +1,7 @@
-import ./helpers { drop_after, night_of, spend }
-import ./night { Intent, Night, night_ms }
+import ./helpers { Turns, night_of, raising, spend, take_turn }
+import ./night { Night, night_ms }
 import ./pile { top_of }
 import ./rock { Rock }
-
-const raising = Intent { is_raising: true }
 
 test "a collapse leaves the earlier events as they were" {
   history = night_of([4, 11, 13, 14]).history
@@ -38,22 +36,12 @@ test "the worst moment lost the most cubes, and is the earliest on a tie" {
   expect worst_moment([]) is none
 }
 
-data Turn { shuffle: u8, wait: u8, then_looks: Bool }
-
-// Any more might not fit in a night.
-type Turns = List<Turn> where it.size <= 8
-
 test "a night can be rebuilt from its history, and each fall has its plumb line over the edge" (
   rock: Rock,
   turns: Turns,
 ) {
   var night = night_of([0], rock: rock)
-  for turn in turns {
-    drop_after(edit night, shuffle_ms: 300 + Int(turn.shuffle))
-    spend(edit night, 2 * Int(turn.wait))
-    if turn.then_looks { night.look() }
-  }
-
+  for turn in turns { take_turn(edit night, turn, :steady) }
   spend(edit night, 2000)
   var pile = Pile(rock.crown), landed = 0
   for event in night.history {

@@ -1,6 +1,4 @@
-import ./helpers { drop_after, spend }
-
-const raising = Intent { is_raising: true }
+import ./helpers { drop_after, raising, spend }
 
 test "the night waits until the wombat turns its back" {
   var night = Night(:loaf)
