@@ -48,3 +48,11 @@ test "a full tally is in view with the whole game, and the picture is no smaller
   expect totals(tab) == "Left 12, right 0, thuds 12" and tab.bounding_box(css("canvas")) == picture
   expect is_on_screen(tab, css(".clock, canvas, .caption, .controls button"), width, height)
 }
+
+test "the breeze's gauge agrees with the forecast" {
+  tab = open_game()
+  expect tab.texts(css(".breeze, .rocks p")) == ["Breeze: still", "Low, broad and windless."]
+  tab.click("The Bishop")
+  expect tab.texts(css(".breeze, .rocks p"))
+    == ["Breeze: fresh →", "A steady breeze blows to the right."]
+}

@@ -56,3 +56,12 @@ test "each page of an inquest takes in the whole rock and every cube" (
     }
   }
 }
+
+test "the camera climbs with a tall pink pile, and pulls back to the ground for a look" {
+  var night = Night(:loaf)
+  for _ in 0..15 { drop_after(edit night) }
+  spend(edit night, 1500)
+  expect camera_for(night).floor == 89.0 and camera_for(night).ceiling == 459.0
+  night.look()
+  expect camera_for(night).floor == 0.0 and camera_for(night).ceiling == 459.0
+}

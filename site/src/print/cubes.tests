@@ -106,15 +106,6 @@ test "later misses change neither the fallen cubes that were seen, nor the camer
   }
 }
 
-test "the camera climbs with a tall pink pile, and pulls back to the ground for a look" {
-  var night = Night(:loaf)
-  for _ in 0..15 { drop_after(edit night) }
-  spend(edit night, 1500)
-  expect camera_for(night).floor == 89.0 and camera_for(night).ceiling == 459.0
-  night.look()
-  expect camera_for(night).floor == 0.0 and camera_for(night).ceiling == 459.0
-}
-
 // This is a little more than the cube, since it's printed with a margin of bare paper.
 fn Cube.covers(self, x: F64, height: F64) -> Bool {
   (across, up) = (x - @x, height - @height)

@@ -1,3 +1,4 @@
+// The height to beat, as the page tells it.
 import test_tabs { BrowserTab, css, wait }
 import ./helpers {
   are_apart, drop_cube, hold, is_on_screen, open_game, play, screen_sizes, wait_for_dawn,
