@@ -1,5 +1,5 @@
 import test_tabs { BrowserTab, css, wait }
-import ./helpers { hold, open_game, wait_for_verdict }
+import ./helpers { hold, is_waiting_to_begin, open_at, open_game, wait_for_verdict }
 import ./rules/rock { Rock }
 
 with test_tabs
@@ -69,10 +69,30 @@ test "Enter holds a focused button, and Space never presses one" {
   expect cubes_dropped(tab) == "2 cubes"
 }
 
-fn open_on_phone() -> BrowserTab {
-  tab = open_game()
-  tab.resize(390, 844)
-  tab
+fn caption_after_shuffling(backward: Str, forward: Str) -> Text {
+  tab = open_at(1280, 720)
+  hold(tab, backward, 1400ms)
+  hold(tab, forward, 300ms)
+  hold(tab, "space", 1200ms)
+  wait(1s)
+  caption = tab.texts(css(".caption"))[0]
+  tab.close()
+  caption
+}
+
+test "D and A shuffle just as the arrows do" {
+  by_arrows = caption_after_shuffling("right", "left")
+  expect by_arrows.starts_with("Cube 1: ") and caption_after_shuffling("d", "a") == by_arrows
+}
+
+// A third of a second either way would take the outline off the rock.
+test "with both arrows held, the wombat stays put" {
+  tab = open_at(1280, 720)
+  tab.key_down("right")
+  wait(1200ms)
+  tab.key_down("left")
+  wait(3s)
+  expect tab.texts(css(".thought")) == ["“About here. Now I raise the rump, and hold it.”"]
 }
 
 fn clock(tab: BrowserTab) -> Text { tab.texts(css(".clock b"))[0] }
@@ -85,9 +105,48 @@ fn looks_taken(tab: BrowserTab) -> Text {
   tab.texts(css(".report dd"))[4]
 }
 
+const modifiers = ["ctrl", "alt", "meta"]
+
+test "a key with Ctrl, Alt or Meta, or the right mouse button, does nothing" {
+  tab = open_at(1280, 720)
+  for modifier in modifiers {
+    tab.key_down(modifier)
+    hold(tab, "d", 500ms)
+    tab.key_up(modifier)
+  }
+
+  tab.right_click("Backward")
+  wait(500ms)
+  expect is_waiting_to_begin(tab)
+
+  // A right click is over too soon to shuffle, but on Raise rump it would be heard as "Too soon".
+  hold(tab, "d", 500ms)
+  tab.right_click("Raise rump")
+  for modifier in modifiers { tab.press("{modifier}+l") }
+  expect tab.texts(css(".clock b, .thought"))
+    == ["9:00 pm", "“I shuffle until the outline is over the rock.”"]
+}
+
+// The held arrow ends the look as soon as it can, which leaves time to buy a second.
+test "L buys one look with Shift, however long it repeats" {
+  set_time_limit(120s)
+  tab = open_at(1280, 720)
+  tab.key_down("right")
+  wait(500ms)
+  tab.key_down("shift")
+  tab.key_down("l")
+  for _ in 0..10 {
+    wait(500ms)
+    tab.key_repeat("l")
+  }
+
+  for key in ["l", "shift", "right"] { tab.key_up(key) }
+  expect looks_taken(tab) == "1"
+}
+
 test "a second finger on Look holds back the cube that the first has raised" {
   set_time_limit(120s)
-  tab = open_on_phone()
+  tab = open_at(390, 844)
   tab.finger_down("Raise rump", 20.0, 20.0)
   wait(1200ms)
   tab.finger_down("Look", 20.0, 20.0, finger: 2)
@@ -100,7 +159,7 @@ test "a second finger on Look holds back the cube that the first has raised" {
 
 test "a tap on Look buys one look, beside another finger or alone, once the night has begun" {
   set_time_limit(120s)
-  tab = open_on_phone()
+  tab = open_at(390, 844)
   tab.tap("Look")
   expect clock(tab) == "9:00 pm" and tab.is_visible("Hold Backward to begin.")
 
@@ -147,7 +206,7 @@ fn story_of_look(tab: BrowserTab, thumb: Thumb?, length: Duration, by_key: Bool)
 test "a finger on Look does just what L does, wherever another is and however long it stays" {
   set_time_limit(180s)
   length = each(0s, 5s)
-  tab = open_on_phone()
+  tab = open_at(390, 844)
   var thumbs: List<Thumb?> = [none]
   for place in ["Forward", "Backward", "Raise rump", css("canvas"), css("h1")] {
     for slide in [0.0, 40.0] { thumbs.push(Thumb { place, slide }) }
@@ -177,14 +236,10 @@ fn press_at(tab: BrowserTab, pointer: Pointer, x: F64, y: F64) {
   }
 }
 
-fn is_waiting_to_begin(tab: BrowserTab) -> Bool {
-  tab.texts(css(".clock b, .caption")) == ["9:00 pm", "Hold Backward to begin."]
-}
-
 test "a double click or tap on Another night or Next rock leaves the new night waiting" {
   set_time_limit(180s)
   pointer = each(Pointer.mouse, Pointer.finger)
-  tab = if pointer == :finger { open_on_phone() } else { open_game() }
+  tab = if pointer == :finger { open_at(390, 844) } else { open_game() }
   for label in ["Another night", "Next rock"] {
     hold(tab, "right", 100ms)
     wait_for_verdict(tab)
@@ -203,7 +258,7 @@ test "a double click or tap on Another night or Next rock leaves the new night w
 
 test "after Another night, a press works a second later, and a key at once" {
   set_time_limit(120s)
-  tab = open_on_phone()
+  tab = open_at(390, 844)
   hold(tab, "right", 100ms)
   wait_for_verdict(tab)
   backward = (0.3 * 390.0, tab.bounding_box("Another night").y + 20.0)
@@ -217,6 +272,24 @@ test "after Another night, a press works a second later, and a key at once" {
   tab.click("Another night")
   hold(tab, "right", 100ms)
   expect tab.is_visible("Not a sound in the bush.")
+}
+
+test "a press is the rest of a double click only within half a second and 100 pixels" {
+  set_time_limit(180s)
+  (delay, distance, begins) =
+    each((400ms, 0.0, false), (200ms, 90.0, false), (600ms, 0.0, true), (200ms, 110.0, true))
+  tab = open_at(1280, 720)
+  hold(tab, "right", 100ms)
+  wait_for_verdict(tab)
+  tab.point_at("Another night", 10.0, 20.0)
+  tab.pointer_down()
+  tab.pointer_up()
+  wait(delay)
+  tab.point_at("Forward", 10.0 + distance, 20.0)
+  tab.pointer_down()
+  wait(2s)
+  tab.pointer_up()
+  expect is_waiting_to_begin(tab) == not begins
 }
 
 // On a phone, picking a rock scrolls the game's buttons under the finger. So each rock is first put

@@ -19,6 +19,12 @@ pub fn open_game() -> BrowserTab {
   tab
 }
 
+pub fn open_at(width: Int, height: Int) -> BrowserTab {
+  tab = open_game()
+  tab.resize(width, height)
+  tab
+}
+
 pub fn hold(tab: BrowserTab, key: Str, time: Duration) {
   tab.key_down(key)
   wait(time)
@@ -59,6 +65,10 @@ pub fn wait_for_verdict(tab: BrowserTab) {
   tab.set_frame_rate(4)
   expect becomes_true(101s, () => tab.is_visible("Another night"))
   tab.set_frame_rate(10)
+}
+
+pub fn is_waiting_to_begin(tab: BrowserTab) -> Bool {
+  tab.texts(css(".clock b, .caption")) == ["9:00 pm", "Hold Backward to begin."]
 }
 
 // These lie on both sides of each change of layout. A narrow screen is an upright one.

@@ -1,7 +1,7 @@
 import test_tabs { BrowserTab, becomes_true, css, wait }
 import ./helpers {
-  SilentSpeaker, are_apart, hold, is_on_screen, miss, miss_and_look_at_once, open_game, play,
-  screen_sizes, wait_for_verdict,
+  SilentSpeaker, are_apart, hold, is_on_screen, miss, miss_and_look_at_once, open_at, open_game,
+  play, screen_sizes, wait_for_verdict,
 }
 import ./plays { cubes_at }
 import ./speaker { Speaker }
@@ -30,7 +30,7 @@ fn read_to_the_end(tab: BrowserTab) -> List<Text> {
 
 test "the inquest shows how a Click brought down four cubes" {
   set_time_limit(120s)
-  tab = open_game()
+  tab = open_at(1280, 720)
   play(tab, cubes_at([4, 11, 13, 14]))
   expect not tab.is_visible("Inquest")
   open_at_dawn(tab)
@@ -46,6 +46,10 @@ test "the inquest shows how a Click brought down four cubes" {
   ]
 
   expect tab.texts(css(".gauges p")) == ["Believed: 4 cubes", "Standing: 0 cubes"]
+  expect tab.name_of(css("canvas")) == "The Loaf, with 0 standing and 4 believed."
+  tab.press("left")
+  expect tab.name_of(css("canvas")) == "The Loaf, with 3 standing and 3 believed."
+  tab.press("right")
   tab.double_click("Previous")
   expect tab.is_visible("Page 2 of 4")
   for _ in 0..3 { tab.press("left") }
@@ -184,8 +188,7 @@ test "the print is the same after an inquest as before it" {
 // The fourth cube has the longest caption of all.
 test "an inquest's picture, words and buttons are in view together, on a screen of any shape" {
   set_time_limit(180s)
-  tab = open_game()
-  tab.resize(320, 480)
+  tab = open_at(320, 480)
   play(tab, cubes_at([4, 11, 13, 14]))
   miss(tab, 8)
   wait_for_verdict(tab)

@@ -1,19 +1,17 @@
 import test_tabs { css, open_blank_tab }
-import ./helpers { is_on_screen, open_game, screen_sizes }
+import ./helpers { is_on_screen, open_at, open_game, screen_sizes }
 
 with test_tabs
 
 test "the picture and the buttons fit a phone's screen together" {
-  tab = open_game()
-  tab.resize(360, 640)
+  tab = open_at(360, 640)
   buttons = tab.bounding_box(css(".controls"))
   expect buttons.y + buttons.height <= 640.0 and tab.bounding_box(css("canvas")).height > 300.0
   expect not tab.overflows_horizontally(css("html, .controls button"))
 }
 
 test "the caption and the buttons are on the screen of a large phone held sideways" {
-  tab = open_game()
-  tab.resize(932, 400)
+  tab = open_at(932, 400)
   buttons = tab.bounding_box(css(".controls"))
   expect buttons.y + buttons.height <= 400.0
 }

@@ -1,5 +1,8 @@
 import test_tabs { becomes_true, css, wait }
-import ./helpers { cube_at, drop_cube, hold, is_free_of_blue, open_game, wait_for_verdict }
+import ./helpers {
+  cube_at, drop_cube, hold, is_free_of_blue, miss, open_at, open_game, play, wait_for_verdict,
+}
+import ./plays { cubes_at }
 
 with test_tabs
 
@@ -25,6 +28,24 @@ test "at dawn the blue pile returns, and is measured and found adequate" {
   tab.press("space")
   expect tab.texts(css(".clock b")) == ["9:00 pm"] and tab.count(css(".report")) == 0
   expect tab.texts(css(".believed")) == ["Believed: 0 cubes"]
+}
+
+test "the report has a remark for even the smallest night's work" {
+  set_time_limit(180s)
+  nights: List<(List<Int>, Int, Text)> = [
+    ([], 0, "The rock has been left in excellent condition."),
+    ([], 1, "The ground has been thoroughly covered."),
+    ([0], 0, "A pile, in the legal sense."),
+    ([0, 1], 0, "Would be noticed by a short passer-by."),
+  ]
+
+  (places, misses, remark) = each(nights)
+  tab = open_at(1280, 720)
+  play(tab, cubes_at(places))
+  miss(tab, misses)
+  hold(tab, "left", 100ms)
+  wait_for_verdict(tab)
+  expect tab.texts(css(".remark")) == [remark]
 }
 
 // The first round takes 8.5 of the night's 96 seconds, and the others 6.3. The last comes too late.

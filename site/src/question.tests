@@ -1,11 +1,10 @@
 import test_tabs { BrowserTab, css, wait }
-import ./helpers { drop_cube, hold, is_on_screen, open_game, wait_for_dawn }
+import ./helpers { drop_cube, hold, is_on_screen, open_at, open_game, wait_for_dawn }
 
 with test_tabs
 
 fn play_one_cube(width: Int = 1280, height: Int = 720) -> BrowserTab {
-  tab = open_game()
-  tab.resize(width, height)
+  tab = open_at(width, height)
   drop_cube(tab, shuffle: 1s)
   tab
 }

@@ -1,6 +1,7 @@
 import test_tabs { BrowserTab, css, wait }
 import ./helpers {
-  hold, is_on_screen, miss, miss_and_look_at_once, open_game, wait_for_dawn, wait_for_verdict,
+  hold, is_on_screen, miss, miss_and_look_at_once, open_at, open_game, wait_for_dawn,
+  wait_for_verdict,
 }
 
 with test_tabs
@@ -40,8 +41,7 @@ test "the tally ends with an abandoned night, or else at the verdict" {
 test "a full tally is in view with the whole game, and the picture is no smaller for it" {
   set_time_limit(120s)
   (width, height) = each((1280, 720), (576, 360), (320, 480))
-  tab = open_game()
-  tab.resize(width, height)
+  tab = open_at(width, height)
   picture = tab.bounding_box(css("canvas"))
   tab.set_frame_rate(4)
   miss(tab, 12)

@@ -1,4 +1,4 @@
-import test_tabs { css, wait }
+import test_tabs { BrowserTab, css, open_blank_tab, wait }
 import ./helpers { drop_cube, hold, open_game, wait_for_dawn, wait_for_verdict }
 
 with test_tabs
@@ -58,4 +58,40 @@ test "a worse night leaves the record standing" {
   wait_for_verdict(tab)
   expect tab.texts(css(".rocks button")).last() == "The Hubris best 60 mm"
   expect not tab.is_visible("Next rock")
+}
+
+fn open_with_records(records: Text) -> BrowserTab {
+  tab = open_blank_tab()
+  tab.resize(1280, 720)
+  tab.store(:local, "records", records)
+  tab.visit("/")
+  tab.set_frame_rate(10)
+  wait(200ms)
+  tab
+}
+
+fn records_after_one_cube(tab: BrowserTab) -> Text? {
+  drop_cube(tab, shuffle: 1s)
+  wait_for_verdict(tab)
+  expect tab.texts(css(".report dd"))[0] == "20 mm"
+  tab.stored(:local, "records")
+}
+
+test "the page opens with the records that were saved, and a low night leaves them alone" {
+  set_time_limit(120s)
+  saved = `{"heights":{"loaf":60,"heap":100}}`
+  tab = open_with_records(saved)
+  expect tab.texts(css(".rocks button"))
+    == ["The Loaf best 60 mm", "The Bishop", "The Heap best 100 mm", "The Thumb", "The Hubris"]
+  expect tab.texts(css(".best")) == ["Best 60 mm: 4 more"]
+  expect records_after_one_cube(tab) == saved
+}
+
+test "records that were cut short count as none, and the next height replaces them" {
+  set_time_limit(120s)
+  tab = open_with_records(`{"heights":{"lo`)
+  expect tab.texts(css(".rocks button"))
+    == ["The Loaf", "The Bishop", "The Heap", "The Thumb", "The Hubris"]
+  expect tab.texts(css(".best")).join("") == ""
+  expect records_after_one_cube(tab) == `{"heights":{"loaf":20}}`
 }

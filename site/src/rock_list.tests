@@ -1,5 +1,5 @@
 import test_tabs { css, wait }
-import ./helpers { drop_cube, hold, open_game }
+import ./helpers { drop_cube, hold, open_at, open_game }
 
 with test_tabs
 
@@ -39,8 +39,7 @@ test "Enter on the rock that was picked only asks, and the night goes on" {
 test "no way of pressing a rock loses a night, even while its first cube is in the air" {
   set_time_limit(120s)
   (width, height) = each((1280, 720), (576, 360), (320, 480))
-  tab = open_game()
-  tab.resize(width, height)
+  tab = open_at(width, height)
   hold(tab, "space", 1200ms)
   for rock in Rock.all {
     tab.click(rock.title)
@@ -58,8 +57,7 @@ test "no way of pressing a rock loses a night, even while its first cube is in t
 }
 
 test "on a phone, picking a rock scrolls back to the game" {
-  tab = open_game()
-  tab.resize(360, 640)
+  tab = open_at(360, 640)
   tab.click("The Hubris")
   expect tab.bounding_box(css("canvas")).y >= 0.0
 }

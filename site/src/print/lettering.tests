@@ -1,5 +1,5 @@
 import test_tabs { css }
-import ../helpers { drop_cube, is_bare_paper, open_game }
+import ../helpers { drop_cube, is_bare_paper, open_at, open_game }
 
 with test_tabs
 
@@ -16,8 +16,7 @@ test "the noise's sign points the way that the cube erred, and only that way" {
 
 // Only a sign leaves twelve pixels of bare paper, one above another, this high in the sky.
 test "on a phone, a sign that points right doesn't run off the picture" {
-  tab = open_game()
-  tab.resize(360, 640)
+  tab = open_at(360, 640)
   drop_cube(tab, shuffle: 3s)
   drop_cube(tab, shuffle: 3s)
   drop_cube(tab, shuffle: 3s)

@@ -1,5 +1,5 @@
 import test_tabs { BrowserTab, css }
-import ../helpers { miss, open_game, play }
+import ../helpers { miss, open_at, play }
 import ../plays { cubes_at }
 
 with test_tabs
@@ -12,8 +12,7 @@ fn darkness(tab: BrowserTab, position: Int) -> F64 {
 }
 
 test "a mark with even a single thud is dark, so that its pale word shows" {
-  tab = open_game()
-  tab.resize(320, 480)
+  tab = open_at(320, 480)
   play(tab, cubes_at([4]))
   miss(tab, 1)
   expect tab.texts(css(".tally")) == ["Left 1, right 1, thuds 1"]
