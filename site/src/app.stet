@@ -9,6 +9,7 @@ import ./rock_list { RockList }
 import ./rules/night { Night }
 import ./speaker { Speaker, WebAudio }
 import ./stage { Stage }
+import ./stray_presses
 
 with Speaker = WebAudio {}
 
@@ -17,7 +18,7 @@ claim before WebAudio.play(_, _) { WebAudio.wake called }
 
 // Nothing but Abandon replaces a night that has cubes to lose.
 claim before game.begin(_) {
-  Night.is_at_stake returned false or question.means_abandon returned true
+  Night.is_at_stake returned false or stray_presses.means_abandon returned true
 }
 
 view Page() {

@@ -2,19 +2,13 @@
 import ./audio
 import ./game
 import ./rules/night { Intent, look_cost_ms, ms_per_minute }
+import ./stray_presses
 
 table Control | label: Str   | key_hint: Str             | touch_hint: Str {
   forward     | "Forward"    | "hold the ← key"          | "← hold"
   backward    | "Backward"   | "hold the → key"          | "hold →"
   raise       | "Raise rump" | "hold Space, then let go" | "hold, then let go"
 }
-
-// A press that comes this soon after a click, and this near it, is the rest of a double click.
-const double_click_ms = 500.0
-const double_click_pixels = 100.0
-
-// The click or tap that started this night, and so may have put these buttons under the pointer.
-var opening_click: PointerEvent? = none
 
 // What's held, by the name of the key or the pointer that's holding it.
 var held = Map<Text, Control>()
@@ -70,16 +64,6 @@ pub fn key_up(event: KeyEvent) {
 
 fn pointer_name(event: PointerEvent) -> Text { "pointer {event.id}" }
 
-pub fn ignore_rest_of(click: PointerEvent) { @opening_click = click }
-
-// Stet drops a second click on a button that has just appeared, but not the press that begins it.
-fn is_meant(press: PointerEvent) -> Bool {
-  click = @opening_click else return true
-  press.time_stamp - click.time_stamp > double_click_ms
-    or (press.client_x - click.client_x).hypot(press.client_y - click.client_y)
-      > double_click_pixels
-}
-
 // These go away at the verdict, and so may never hear the end of a press from the night before.
 pub view Buttons() {
   <div class="controls" on.mount={@held = Map<Text, Control>()}>
@@ -106,7 +90,9 @@ view HoldButton(control: Control) {
     aria-label={control.label}
     aria-pressed={is_held(control)}
     on.pointerdown={
-      if event.button == 0 and is_meant(event) { @held[pointer_name(event)] = control }
+      if event.button == 0 and stray_presses.means_hold(event) {
+        @held[pointer_name(event)] = control
+      }
     }
     on.pointermove={}
     on.pointerup={let_go(pointer_name(event))}

@@ -8,6 +8,7 @@ import ./rules/inspection { Report, inspect, verdict_ms }
 import ./rules/motion { step_ms }
 import ./rules/night { Intent, Night }
 import ./rules/rock { Rock }
+import ./stray_presses
 
 // A hidden tab gets no frames, so a long gap counts as a short one and the night waits.
 const longest_frame_ms = 250.0
@@ -35,8 +36,14 @@ task keep_record {
   records.enter(@night.world.rock, inspect(@night).height)
 }
 
-pub fn pick(rock: Rock) {
-  if @night.is_at_stake() { @proposed = rock } else { begin(rock) }
+// Starts a night on the rock, or only asks if there are cubes to lose.
+pub fn pick(rock: Rock, click: PointerEvent) {
+  if @night.is_at_stake() {
+    @proposed = rock
+  } else {
+    begin(rock)
+    stray_presses.ignore_rest_of(click)
+  }
 }
 
 pub fn keep_stacking() { @proposed = none }

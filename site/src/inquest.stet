@@ -1,9 +1,8 @@
 // The inquest, which goes back over the night's history a page at a time.
 import widgets/shortcuts { Command, Listener }
 import ./game
-import ./morning { ButtonRow }
+import ./layout { ButtonRow, show_game }
 import ./narration { findings }
-import ./question { show_game }
 import ./rules/history { Event, worst_moment }
 import ./speaker { Speaker }
 

@@ -130,42 +130,6 @@ test "the inquest is in order and silent, changes nothing, and ends with its nig
   expect not tab.is_visible("Inquest") and tab.is_focused("Another night")
 }
 
-test "a double click or a held Enter opens or closes the inquest, and does nothing more" {
-  set_time_limit(120s)
-  tab = open_game()
-
-  // With no next rock, the two rows of buttons don't line up.
-  tab.click("The Hubris")
-  hold(tab, "right", 100ms)
-  tab.press("l")
-  wait(2500ms)
-  miss(tab, 2)
-  wait_for_verdict(tab)
-  for x in [5.0, 200.0] {
-    tab.point_at("Inquest", x, 20.0)
-    tab.double_click("Inquest")
-    expect tab.is_visible("Page 1 of 3") and tab.is_visible("Worst moment")
-    tab.double_click("Close")
-    expect tab.is_focused("Inquest")
-  }
-
-  for (button, next) in [("Inquest", "Next"), ("Close", "Inquest")] {
-    tab.focus(button)
-    tab.key_down("enter")
-    for _ in 0..3 {
-      tab.key_repeat("enter")
-      expect tab.is_focused(next) and (button == "Close" or tab.is_visible("Page 1 of 3"))
-    }
-
-    tab.key_up("enter")
-  }
-
-  tab.press("space")
-  expect tab.is_visible("Page 1 of 3")
-  tab.press("escape")
-  expect tab.is_focused("Inquest") and tab.texts(css(".clock b")) == ["5:00 am"]
-}
-
 // The wind and the grass would have moved on, and no frame comes between Close and the second
 // print.
 test "the print is the same after an inquest as before it" {

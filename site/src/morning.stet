@@ -1,10 +1,9 @@
 // What the page shows once the inspector has spoken.
 import browser
-import ./controls
 import ./game
 import ./inquest
+import ./layout { ButtonRow }
 import ./rules/inspection { Report, verdict }
-import ./rules/rock { Rock }
 import ./stage { copy_of_scene }
 
 pub view ReportCard(report: Report) {
@@ -30,38 +29,20 @@ action keep_print() {
   Files.download(File([picture], "adequate.png"))
 }
 
-fn start_on(rock: Rock, click: PointerEvent) {
-  game.pick(rock)
-  controls.ignore_rest_of(click)
-}
-
 pub view Choices() {
   live rock = game.night.world.rock
   live is_after_inquest = inquest.sitting == :closed
 
   <ButtonRow>
-    <button class="again" autofocus={not @is_after_inquest} on.click={start_on(@rock, event)}>
+    <button class="again" autofocus={not @is_after_inquest} on.click={game.pick(@rock, event)}>
       "Another night"
     </button>
     if @rock.next() is some(next) {
-      <button on.click={start_on(next, event)}>"Next rock"</button>
+      <button on.click={game.pick(next, event)}>"Next rock"</button>
     }
     <button on.click={keep_print()}>"Keep the print"</button>
     if game.night.world.landed > 0 {
       <button autofocus={@is_after_inquest} on.click={inquest.open()}>"Inquest"</button>
     }
   </ButtonRow>
-}
-
-// One row takes another's place at a press. So the rest of a held Enter or a double click was meant
-// for a button that has gone. Stet drops that second click, but would let it move the focus.
-pub view ButtonRow(children: view(), ...div) {
-  <div
-    class="controls choices"
-    on.mousedown={if event.click_count > 1 { event.prevent_default() }}
-    on.keydown={if event.key == "Enter" and event.repeat { event.prevent_default() }}
-    ...
-  >
-    children()
-  </div>
 }

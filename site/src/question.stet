@@ -1,8 +1,7 @@
 // Asks before a night is abandoned. It isn't modal and doesn't take the focus, so play goes on.
 import ./game
-
-// On a phone the rocks are below the game, which has to be brought back into view.
-pub fn show_game() { Window.scroll_into_view("stage") }
+import ./layout { show_game }
+import ./stray_presses
 
 pub fn keep_stacking() {
   if game.question is none { return }
@@ -10,18 +9,10 @@ pub fn keep_stacking() {
   show_game()
 }
 
-// The second half of a double click was meant for whatever was there before the question.
-fn means_abandon(press: PointerEvent) -> Bool { press.click_count <= 1 }
-
-fn abandon(press: PointerEvent) {
-  if not means_abandon(press) { return }
+fn abandon(click: PointerEvent) {
+  if not stray_presses.means_abandon(click) { return }
   game.abandon()
   show_game()
-}
-
-// Space is the rump's key, whatever is held with it, and a key that repeats was pressed elsewhere.
-fn ignore_stray_key(event: KeyEvent) {
-  if event.key == " " or (event.key == "Enter" and event.repeat) { event.prevent_default() }
 }
 
 pub view Question() {
@@ -32,8 +23,8 @@ pub view Question() {
     <button on.click={keep_stacking()}>"Keep stacking"</button>
     <button
       on.click={abandon(event)}
-      on.keydown={ignore_stray_key(event)}
-      on.keyup={ignore_stray_key(event)}
+      on.keydown={stray_presses.ignore_space_and_held_enter(event)}
+      on.keyup={stray_presses.ignore_space_and_held_enter(event)}
     >
       "Abandon"
     </button>

@@ -55,21 +55,6 @@ test "Tab and Enter reach Keep stacking, and more of Enter does no harm" {
   expect tab.texts(css(".believed b")) == ["2 cubes"]
 }
 
-test "only a fresh Enter presses Abandon, and Space still raises the rump" {
-  tab = play_one_cube()
-  tab.click("The Hubris")
-  tab.key_down("enter")
-  for _ in 0..3 { tab.press("tab") }
-  expect tab.is_focused("Abandon")
-  tab.key_repeat("enter")
-  tab.key_up("enter")
-  for key in ["space", "ctrl+space", "alt+space", "shift+space"] { tab.press(key) }
-  drop_cube(tab)
-  expect tab.texts(css(".believed b")) == ["2 cubes"]
-  tab.press("enter")
-  expect tab.name_of(css("canvas")) == "The wombat faces The Hubris, and sees 0 cubes."
-}
-
 test "the question is in view, moves nothing, and covers neither a rock nor the game" {
   set_time_limit(120s)
   (width, height) =

@@ -1,16 +1,13 @@
 // The choice of rocks. Picking one starts a new night on it, or asks if there are cubes to lose.
-import ./controls
 import ./game
-import ./question { show_game }
+import ./layout { show_game }
 import ./records
 import ./rules/rock { Rock, weather_on }
 
 // Asking scrolls nothing, so a second click finds the same rock.
 fn choose(rock: Rock, click: PointerEvent) {
-  game.pick(rock)
-  if game.question is not none { return }
-  controls.ignore_rest_of(click)
-  show_game()
+  game.pick(rock, click)
+  if game.question is none { show_game() }
 }
 
 pub view RockList() {
