@@ -2,8 +2,8 @@
 import browser
 import ../rules/best { Tag }
 import ../rules/night { Night }
-import ./camera { Frame }
 import ./press { Ink, Press, box }
+import ./sheet { Frame }
 import ./tag_place { Shape, line_y, place_tag, shape_for }
 
 const margin = 1.5

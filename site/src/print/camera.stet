@@ -5,6 +5,7 @@ import ../rules/night { Night }
 import ../rules/pile { top_of }
 import ../rules/world { summit }
 import ./cubes { Exhibit }
+import ./sheet { Frame }
 
 const foreground = 40.0
 const headroom = 125.0
@@ -24,9 +25,6 @@ const tallest_aiming_view = 370.0
 
 // What has to be in view. A sheet of a different shape shows more than this.
 pub data Camera { left: F64, right: F64, floor: F64 = 0.0, ceiling: F64 }
-
-// What is in view, and how many pixels there are to a millimetre.
-pub data Frame { left: F64, top: F64, width: F64, height: F64, scale: F64 }
 
 // It goes by the remembered pile, since following the real one would give a collapse away.
 pub fn camera_for(night: Night) -> Camera {

@@ -3,8 +3,8 @@ import ../rules/joint { Joint }
 import ../rules/pile { cube_size, half_cube }
 import ../rules/rock { Rock }
 import ../rules/world { summit }
-import ./camera { Camera, Frame }
-import ./sheet { Sheet }
+import ./camera { Camera }
+import ./sheet { Frame, Pane, Sheet }
 
 // These are cubes' widths in the page's pixels. A page whose cubes are too small gets a close-up.
 const smallest_cube = 20.0
@@ -17,9 +17,6 @@ const margin = 4.0
 
 // The close-up takes in this many millimetres beyond the support and the cube over the plumb line.
 const surround = 4.0
-
-// A part of the sheet, with its corner at `x` and `y` in pixels, and what it shows.
-pub data Pane { x: F64, y: F64, frame: Frame }
 
 // `close_up` has no panes if none is needed. It has two if a cube fell too wide to fit in one.
 pub data Layout { frame: Frame, close_up: List<Pane> = [] }

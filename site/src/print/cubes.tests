@@ -1,6 +1,7 @@
 import ../rules/night { Intent, stare_ms }
 import ../rules/helpers { drop_after, hit_and_miss, raising, spend }
-import ./camera { Frame, camera_for }
+import ./camera { camera_for }
+import ./sheet { Frame }
 
 type Shuffles = List<u8> where it.size <= 8
 

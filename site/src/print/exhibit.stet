@@ -5,19 +5,20 @@ import ../rules/joint { Joint }
 import ../rules/pile { half_cube }
 import ../rules/rock { Rock }
 import ../rules/world { summit }
-import ./camera { Frame, camera_for_exhibit }
-import ./close_up { Layout, Pane, lay_out }
+import ./camera { camera_for_exhibit }
+import ./close_up { Layout, lay_out }
 import ./cubes { Exhibit, exhibit_of }
 import ./piles { draw_outline, draw_plates }
 import ./press { Ink, Press, box, disc }
 import ./scenery
+import ./sheet { Frame, Pane }
 
 pub fn draw_exhibit(press: Press, rock: Rock, event: Event) {
   exhibit = exhibit_of(rock, event)
   marked = event.marked_joint()
   Layout { frame, close_up } = lay_out(press.sheet(), camera_for_exhibit(exhibit), rock, marked)
   press.run(() => {
-    through(press, frame, () => {
+    press.through(frame, () => {
       scenery.draw_bush(press, frame, 0.0, 0.0)
       if marked is some(joint) and close_up.first() is some(pane) {
         draw_leader(press, frame, rock, joint, pane)
@@ -28,18 +29,10 @@ pub fn draw_exhibit(press: Press, rock: Rock, event: Event) {
 
     // The joint is a real one, and pink cubes would only darken it.
     for pane in close_up {
-      draw_pane(press, pane, () => {
+      press.window(pane, margin: 3.0 * press.pixel_ratio, rule: 1.5 * press.pixel_ratio, () => {
         draw_evidence(press, pane.frame, rock, Exhibit { ..exhibit, pink: [] }, marked)
       })
     }
-  })
-}
-
-fn through(press: Press, frame: Frame, draw: fn()) {
-  press.at(0.0, 0.0, () => {
-    press.pen.scale(frame.scale, frame.scale)
-    press.pen.translate(-frame.left, -frame.top)
-    draw()
   })
 }
 
@@ -52,19 +45,9 @@ fn draw_evidence(press: Press, frame: Frame, rock: Rock, exhibit: Exhibit, marke
   for cube in exhibit.lost { draw_outline(press, cube, 1.6 * nib) }
 }
 
-fn draw_pane(press: Press, pane: Pane, draw: fn()) {
-  Frame { width, height, scale, .. } = pane.frame
-  border = box(0.0, 0.0, width * scale, height * scale)
-  press.at(pane.x, pane.y, () => {
-    press.knock_out(border, margin: 3.0 * press.pixel_ratio)
-    press.inside(border, () => through(press, pane.frame, draw))
-    press.line(border, :blue, 1.5 * press.pixel_ratio)
-  })
-}
-
 // It runs from the joint in the picture to the joint's level in the close-up.
 fn draw_leader(press: Press, frame: Frame, rock: Rock, joint: Joint, pane: Pane) {
-  y = pane.y + pane.frame.height * pane.frame.scale / 2.0
+  y = pane.y + pane.height() / 2.0
   leader = Path2D()
   leader.move_to(F64(joint.right_edge), -summit(rock, joint.level))
   leader.line_to(frame.left + pane.x / frame.scale, frame.top + y / frame.scale)

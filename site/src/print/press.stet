@@ -3,7 +3,7 @@
 import browser
 import math { tau }
 import random
-import ./sheet { Sheet }
+import ./sheet { Frame, Pane, Sheet }
 
 const paper = "#f7efdd"
 const typeface = "Superclarendon, Rockwell, 'Bookman Old Style', 'DejaVu Serif', serif"
@@ -46,6 +46,20 @@ pub fn Press.at(self, x: F64, y: F64, draw: fn()) {
   @pen.restore()
 }
 
+// `draw` works in the world's millimetres, and the frame's corner is at `x` and `y`.
+pub fn Press.through(self, frame: Frame, draw: fn(), x: F64 = 0.0, y: F64 = 0.0) {
+  @at(x, y, () => {
+    @pen.scale(frame.scale, frame.scale)
+    @pen.translate(-frame.left, -frame.top)
+    draw()
+  })
+}
+
+// Like `at`, for the pink plate, which has slipped right by `drift` and a little upward.
+pub fn Press.slipped(self, drift: F64, draw: fn(), x: F64 = 0.0, y: F64 = 0.0) {
+  @at(x + drift, y - 0.6 * drift, draw)
+}
+
 pub fn Press.faded(self, strength: F64, draw: fn()) {
   if strength <= 0.0 { return }
   @pen.save()
@@ -54,7 +68,17 @@ pub fn Press.faded(self, strength: F64, draw: fn()) {
   @pen.restore()
 }
 
-pub fn Press.inside(self, shape: Path2D, draw: fn()) {
+// Prints the pane's view of the world, inside a blue `rule` and a `margin` of bare paper.
+pub fn Press.window(self, pane: Pane, margin: F64, rule: F64, draw: fn()) {
+  border = box(0.0, 0.0, pane.width(), pane.height())
+  @at(pane.x, pane.y, () => {
+    @knock_out(border, margin: margin)
+    @inside(border, () => @through(pane.frame, draw))
+    @line(border, :blue, rule)
+  })
+}
+
+fn Press.inside(self, shape: Path2D, draw: fn()) {
   @pen.save()
   @pen.clip(shape)
   draw()
@@ -134,12 +158,13 @@ fn Press.stroke(self, shape: Path2D, color: Str, width: F64) {
 
 // Prints one picture on a fresh sheet.
 pub fn Press.run(self, draw: fn()) {
-  sheet = box(0.0, 0.0, F64(@pen.canvas.width), F64(@pen.canvas.height))
-  @knock_out(sheet)
+  sheet = @sheet()
+  whole = box(0.0, 0.0, sheet.width, sheet.height)
+  @knock_out(whole)
   @at(0.0, 0.0, draw)
   @pen.global_composite_operation = :source_over
   @pen.fill_style = @grain
-  @pen.fill(sheet)
+  @pen.fill(whole)
 }
 
 pub fn box(x: F64, y: F64, width: F64, height: F64) -> Path2D {

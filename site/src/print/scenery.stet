@@ -4,8 +4,8 @@ import math { pi }
 import random
 import ../rules/motion { ease, mix }
 import ../rules/rock { Rock }
-import ./camera { Frame }
 import ./press { Press, box, disc, oval }
+import ./sheet { Frame }
 
 const sky_bands = 36
 
@@ -99,7 +99,7 @@ pub fn draw_bush(press: Press, frame: Frame, drift: F64, bend: F64) {
   press.knock_out(hills)
   press.tint(hills, :blue, 0.1)
   press.line(hills, :blue, 0.7)
-  press.at(drift, -0.6 * drift, () => press.tint(hills, :pink, 0.07))
+  press.slipped(drift, () => press.tint(hills, :pink, 0.07))
 
   for (x, size) in [(-520.0, 1.2), (-345.0, 0.8), (-232.0, 1.0), (238.0, 0.85), (370.0, 1.25)] {
     press.at(x, -8.0, () => draw_gum_tree(press, size, drift, bend))
@@ -110,7 +110,7 @@ pub fn draw_bush(press: Press, frame: Frame, drift: F64, bend: F64) {
   press.tint(ground, :blue, 0.04)
   press.line(ground, :blue, 1.1)
   press.line(grass(frame, bend), :blue, 0.9)
-  press.at(drift, -0.6 * drift, () => press.line(grass(frame, bend), :pink, 0.9))
+  press.slipped(drift, () => press.line(grass(frame, bend), :pink, 0.9))
 }
 
 fn ridge(frame: Frame, height_at: fn(F64) -> F64) -> Path2D {
@@ -133,7 +133,7 @@ fn draw_gum_tree(press: Press, size: F64, drift: F64, bend: F64) {
   leaves = Path2D("M-20 4C-28-2-19-11-12-9C-10-19 8-20 12-10C23-12 28 1 19 5Q0 9-20 4")
   for (x, y) in [(3.0, -130.0), (-25.0, -106.0), (28.0, -99.0)] {
     press.at(x, y, () => press.fill(leaves, :blue))
-    press.at(x + drift, y - 0.6 * drift, () => press.tint(leaves, :pink, 0.6))
+    press.slipped(drift, () => press.tint(leaves, :pink, 0.6), x: x, y: y)
   }
 }
 

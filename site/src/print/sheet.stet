@@ -9,6 +9,16 @@ pub fn Sheet.unit(self) -> F64 {
   min(@width / fewest_units, max(@height / 360.0, @pixel_ratio))
 }
 
+// The part of the world that's in view, in millimetres. `scale` is the size of a millimetre on
+// whatever it's printed on.
+pub data Frame { left: F64, top: F64, width: F64, height: F64, scale: F64 }
+
+// A window onto the world, with its corner at `x` and `y`.
+pub data Pane { x: F64, y: F64, frame: Frame }
+
+pub fn Pane.width(self) -> F64 { @frame.width * @frame.scale }
+pub fn Pane.height(self) -> F64 { @frame.height * @frame.scale }
+
 // As on the canvas, `top` is less than `bottom`.
 pub data Area { left: F64, top: F64, right: F64, bottom: F64 }
 

@@ -4,9 +4,8 @@ import ../rules/best { Best }
 import ../rules/night { Night }
 import ../rules/pile { half_cube, top_of }
 import ../rules/world { summit }
-import ./camera { Frame }
 import ./inset { inset_area }
-import ./sheet { Area, Sheet }
+import ./sheet { Area, Frame, Sheet }
 import ./tally_marks { tally_areas }
 
 // These are in the sheet's units. A narrow tag fits beside the pile on an upright phone.

@@ -1,9 +1,8 @@
 // The tally, as a row of small signs along the top of the sky, with the totals beneath.
 import browser
 import ../rules/tally { Mark, Tally, marks_shown }
-import ./camera { Frame }
 import ./press { Press, box }
-import ./sheet { Area }
+import ./sheet { Area, Frame }
 
 const margin = 2.0
 const spacing = 46.0

@@ -73,7 +73,7 @@ pub fn draw_hide(press: Press, shape: Path2D, shade: F64, drift: F64) {
   press.knock_out(shape, margin: 1.8)
   press.tint(shape, :blue, shade)
   press.line(shape, :blue, 1.6)
-  press.at(drift, -0.6 * drift, () => {
+  press.slipped(drift, () => {
     press.tint(shape, :pink, 0.26)
     press.line(shape, :pink, 1.0)
   })
@@ -99,7 +99,7 @@ fn draw_body(press: Press, drift: F64) {
 fn draw_face(press: Press, mood: Mood, drift: F64) {
   press.fill(Path2D(nose), :blue)
   press.line(Path2D(whiskers), :blue, 0.6)
-  press.at(drift, -0.6 * drift, () => {
+  press.slipped(drift, () => {
     press.fill(Path2D(nose), :pink)
     press.tint(disc(-92.0, -38.0, if mood == :straining { 8.5 } else { 6.0 }), :pink, 0.9)
   })
