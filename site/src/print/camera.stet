@@ -5,14 +5,21 @@ import ../rules/night { Night }
 import ../rules/pile { top_of }
 import ../rules/world { summit }
 import ./cubes { Exhibit }
+import ./inspector_figure
+import ./lettering
 import ./sheet { Frame }
+import ./wombat_figure
 
 const foreground = 40.0
-const headroom = 125.0
+const lowest_ceiling = 230.0
 
-// How far a landing's sign reaches, beside and above the top of the pink pile.
-const sign_reach = 100.0
-const sign_headroom = 75.0
+// The picture runs from just beyond the wombat's whiskers, and at dawn to beyond the verdict.
+const left = wombat_figure.leftmost - 2.0
+const right_at_dawn = inspector_figure.bubble_rightmost + 8.0
+
+// It takes in a little more than a landing's sign, beside and above the top of the pink pile.
+const sign_reach = lettering.side_signs.right + 3.0
+const sign_headroom = -lettering.centre_sign.top + 3.0
 
 // A look takes in this much beyond the middle of a fallen cube.
 const berth_reach = 16.0
@@ -31,17 +38,17 @@ pub fn camera_for(night: Night) -> Camera {
   believed = night.last_belief().cubes
   top = summit(night.world.rock, believed.size)
   if night.is_dawn() {
-    return Camera { left: -250.0, right: 222.0, ceiling: max(top + sign_headroom, 230.0) }
+    return Camera { left, right: right_at_dawn, ceiling: max(top + sign_headroom, lowest_ceiling) }
   }
 
-  ceiling = max(top + headroom, 230.0)
+  ceiling = max(top + wombat_figure.headroom, lowest_ceiling)
   right = F64(max(top_of(believed), 0)) + sign_reach
   if not night.is_looking() {
-    return Camera { left: -250.0, right, floor: max(ceiling - tallest_aiming_view, 0.0), ceiling }
+    return Camera { left, right, floor: max(ceiling - tallest_aiming_view, 0.0), ceiling }
   }
 
   furthest_berth = night.world.strays.filter_map(stray => stray.bounce?.to.x).max() else 0.0
-  Camera { left: -250.0, right: max(right, furthest_berth + berth_reach), ceiling }
+  Camera { left, right: max(right, furthest_berth + berth_reach), ceiling }
 }
 
 // It takes in the rock and every cube. Low piles share one scale, which makes them easy to compare.

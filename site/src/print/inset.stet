@@ -2,15 +2,21 @@
 import ../rules/motion { ease }
 import ../rules/night { Night }
 import ../rules/pile { half_cube }
+import ../rules/wombat { tiptoe_room }
 import ./press { Press }
 import ./sheet { Area, Frame, Pane }
+import ./wombat_figure
 
-// The ground that the wombat shuffles over.
-const ground = Area { left: -256.0, top: -118.0, right: -16.0, bottom: 8.0 }
+// It shows the wombat's range, with room for it to rise on tiptoe and a strip of ground in front.
+const ground = Area {
+  ..wombat_figure.range,
+  top: wombat_figure.range.top - tiptoe_room,
+  bottom: 8.0,
+}
 
-// The wombat needs this much of it, and has its middle this far from its stance.
-const narrowest = 166.0
-const middle = -125.0
+// The wombat needs this much of that, and has its middle this far from its stance.
+const narrowest = wombat_figure.room.width()
+const middle = wombat_figure.room.left + narrowest / 2.0
 
 const margin = 7.0
 const border_margin = 4.0

@@ -5,8 +5,17 @@ import ../rules/motion { ease, mix }
 import ../rules/night { Night }
 import ./lettering { draw_sign }
 import ./press { Press, box, disc, oval }
+import ./sheet { Area }
 
+// The inspector walks in from the right, and stops at its post.
 const post = 148.0
+const entrance = post + 150.0
+
+// The parts below, with their margin, take this much room round the point between the feet.
+const room = Area { left: -58.0, top: -142.0, right: 52.0, bottom: 0.0 }
+
+// The room that it needs for the whole walk.
+pub const range = Area { ..room, left: post + room.left, right: entrance + room.right }
 
 // Each part is an outline and a shade, from back to front. The inspector stands upright, facing
 // left.
@@ -35,11 +44,15 @@ const details = "M-33-78Q-25-80-18-76M-22-95H-10M-9-92Q2-84-1-70M-4-49L9-47M-5-4
 const bubble =
   "M-44-16H48Q58-16 58-6V6Q58 16 48 16H-20L-32 34L-33 16H-44Q-54 16-54 6V-6Q-54-16-44-16Z"
 
+// The bubble reaches 58 mm to the right of where it's put.
+const bubble_x = post + 8.0
+pub const bubble_rightmost = bubble_x + 58.0
+
 pub fn draw_inspection(press: Press, night: Night) {
   ms = F64(night.morning_ms)
   walked = ease(ms, to: F64(arrived_ms))
   press.faded(ease(walked, to: 0.15), () => {
-    press.at(mix(post + 150.0, post, walked), 0.0, () => {
+    press.at(mix(entrance, post, walked), 0.0, () => {
       press.tint(oval(2.0, 1.0, 46.0, 5.0), :blue, 0.5)
       press.pen.rotate(0.09 * (ms / 90.0).sin() * (1.0 - ease(walked, from: 0.9)))
       draw_inspector(press)
@@ -47,7 +60,7 @@ pub fn draw_inspection(press: Press, night: Night) {
   })
 
   if night.morning_ms >= arrived_ms { draw_tape(press, night) }
-  if night.morning_ms >= verdict_ms { press.at(post + 8.0, -160.0, () => draw_verdict(press)) }
+  if night.morning_ms >= verdict_ms { press.at(bubble_x, -160.0, () => draw_verdict(press)) }
 }
 
 fn draw_inspector(press: Press) {

@@ -3,6 +3,7 @@ import browser
 import ../rules/motion { ease }
 import ../rules/night { Night, clearance }
 import ../rules/pile { half_cube }
+import ../rules/wombat { furthest_stance, nearest_stance }
 import ../rules/world { summit }
 import ./cubes { Cube, blue_cubes, pink_cubes }
 import ./impression
@@ -52,6 +53,11 @@ fn cutout(cube: Cube) -> Path2D {
   shape.add_path(Path2D(margin), a: cos, b: sin, c: -sin, d: cos, e: cube.x, f: -cube.height)
   shape
 }
+
+// The outline follows the stance, and with its dashes is a little wider than a cube.
+const outline_reach = F64(half_cube) + 2.0
+pub const outline_leftmost = furthest_stance - outline_reach
+pub const outline_rightmost = nearest_stance + outline_reach
 
 // An outline marks the middle of the sway while the wombat shuffles. Then the cube itself appears.
 pub fn draw_aim(press: Press, night: Night) {

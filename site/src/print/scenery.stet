@@ -5,9 +5,22 @@ import random
 import ../rules/motion { ease, mix }
 import ../rules/rock { Rock }
 import ./press { Press, box, disc, oval }
-import ./sheet { Frame }
+import ./sheet { Area, Frame }
 
 const sky_bands = 36
+
+// The trees stand at the back of the ground, whose front is below the foot of any frame.
+const back_of_ground = -8.0
+const front_of_ground = 50.0
+
+pub fn ground_area(frame: Frame) -> Area {
+  Area {
+    left: frame.left,
+    top: back_of_ground,
+    right: frame.left + frame.width,
+    bottom: front_of_ground,
+  }
+}
 
 // `hour` goes from 0 at dusk to 1 at dawn.
 pub fn draw_sky(press: Press, frame: Frame, hour: F64) {
@@ -102,7 +115,7 @@ pub fn draw_bush(press: Press, frame: Frame, drift: F64, bend: F64) {
   press.slipped(drift, () => press.tint(hills, :pink, 0.07))
 
   for (x, size) in [(-520.0, 1.2), (-345.0, 0.8), (-232.0, 1.0), (238.0, 0.85), (370.0, 1.25)] {
-    press.at(x, -8.0, () => draw_gum_tree(press, size, drift, bend))
+    press.at(x, back_of_ground, () => draw_gum_tree(press, size, drift, bend))
   }
 
   ground = ridge(frame, x => 9.0 + 1.5 * (x / 23.0).sin())

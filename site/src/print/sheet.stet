@@ -22,8 +22,17 @@ pub fn Pane.height(self) -> F64 { @frame.height * @frame.scale }
 // As on the canvas, `top` is less than `bottom`.
 pub data Area { left: F64, top: F64, right: F64, bottom: F64 }
 
+// It reaches `across` to each side of the point, and `up` both above and below it.
+pub fn Area.around(x: F64, y: F64, across: F64, up: F64) -> Area {
+  Area { left: x - across, top: y - up, right: x + across, bottom: y + up }
+}
+
 pub fn Area.width(self) -> F64 { @right - @left }
 pub fn Area.height(self) -> F64 { @bottom - @top }
+
+pub fn Area.moved(self, x: F64, y: F64) -> Area {
+  Area { left: x + @left, top: y + @top, right: x + @right, bottom: y + @bottom }
+}
 
 pub fn Area.overlaps(self, other: Area) -> Bool {
   @left < other.right and other.left < @right and @top < other.bottom and other.top < @bottom

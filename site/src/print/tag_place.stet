@@ -5,8 +5,13 @@ import ../rules/night { Night }
 import ../rules/pile { half_cube, top_of }
 import ../rules/world { summit }
 import ./inset { inset_area }
+import ./inspector_figure
+import ./lettering
+import ./piles { outline_leftmost, outline_rightmost }
+import ./scenery { ground_area }
 import ./sheet { Area, Frame, Sheet }
 import ./tally_marks { tally_areas }
+import ./wombat_figure
 
 // These are in the sheet's units. A narrow tag fits beside the pile on an upright phone.
 pub table Shape | width: F64 | height: F64 {
@@ -52,17 +57,24 @@ fn spaces_taken(frame: Frame, night: Night, unit: F64, is_line_below: Bool) -> L
   pile_edge = F64(max(believed.max() else 0, 0) + half_cube)
 
   // The bottom corner is worth having, though the wombat may pass over it as it rises.
-  wombat_top = if is_line_below or night.is_dawn() { -92.0 } else { top - 125.0 }
-  wombat = Area { left: -256.0, top: wombat_top, right: 0.0, bottom: 0.0 }
+  is_low = is_line_below or night.is_dawn()
+  wombat_top = if is_low { wombat_figure.range.top } else { top - wombat_figure.headroom }
+
+  // As it rises, it leans back over the rock.
+  wombat = Area { ..wombat_figure.range, top: wombat_top, right: 0.0 }
   stone = Area { left: -rock.foot, top: -rock.height, right: rock.foot, bottom: 0.0 }
   pile = Area { left: -pile_edge, top, right: pile_edge, bottom: 0.0 }
-  side_signs = Area { left: x - 97.0, top: top - 4.0, right: x + 97.0, bottom: top + 32.0 }
-  outline_and_sign = Area { left: -60.0, top: top - 72.0, right: max(x + 33.0, 38.0), bottom: top }
-  inspector = Area { left: 90.0, top: -142.0, right: 350.0, bottom: 0.0 }
-  ground = Area { left: frame.left, top: -8.0, right: frame.left + frame.width, bottom: 50.0 }
+  side_signs = lettering.side_signs.moved(x, top)
+  centre_sign = lettering.centre_sign.moved(x, top)
+  outline_and_sign = Area {
+    left: outline_leftmost,
+    top: centre_sign.top,
+    right: max(centre_sign.right, outline_rightmost),
+    bottom: top,
+  }
 
-  var taken: List<Area> = [wombat, stone, pile, side_signs, outline_and_sign, ground]
-  if night.is_dawn() { taken.push(inspector) }
+  var taken: List<Area> = [wombat, stone, pile, side_signs, outline_and_sign, ground_area(frame)]
+  if night.is_dawn() { taken.push(inspector_figure.range) }
   if inset_area(frame, night) is some(inset) { taken.push(inset) }
   taken + tally_areas(frame, unit)
 }

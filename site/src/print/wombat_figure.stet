@@ -2,13 +2,40 @@
 import browser
 import math { pi }
 import ../rules/motion { ease, mix }
-import ../rules/wombat { Wombat, lean }
+import ../rules/night { clearance }
+import ../rules/wombat { Wombat, furthest_stance, lean, nearest_stance }
 import ./press { Press, disc, oval }
+import ./sheet { Area }
 
 pub type Mood = calm | smug | straining | aghast
 
 // The middle of the body, which it turns about.
 const waist = -58.0
+
+// The shapes below reach from the tips of the whiskers to the rump, and up to the top of the back.
+const extent = Area { left: -132.0, top: -83.0, right: 19.0, bottom: 0.0 }
+
+// The whiskers get no further left than this.
+pub const leftmost = furthest_stance - lean + extent.left
+
+// The room that it needs with its rump down, measured from its stance. That allows for its margin
+// of paper and the pink plate's slip.
+pub const room = Area {
+  left: extent.left - lean - 8.0,
+  top: extent.top - 9.0,
+  right: extent.right - lean + 7.0,
+  bottom: 0.0,
+}
+
+// The room that it needs to shuffle from one end of its ground to the other.
+pub const range = Area {
+  ..room,
+  left: furthest_stance + room.left,
+  right: nearest_stance + room.right,
+}
+
+// The room that it needs above the pink pile with its rump up, and a little sky.
+pub const headroom = clearance + room.height() + 15.0
 
 const body = "M-124-44C-120-58-108-67-94-68C-88-68-84-68-80-70C-62-82-18-88 2-69C17-54 17-29 3-18"
   + "C-16-7-64-9-84-18C-96-19-112-19-120-26C-126-31-126-38-124-44Z"

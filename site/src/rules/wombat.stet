@@ -7,8 +7,8 @@ import ./world { Falling }
 // At full stretch, the rump leans this far back from where it rests.
 pub const lean = 68.0
 
-const furthest_stance = -48.0
-const nearest_stance = 26.0
+pub const furthest_stance = -48.0
+pub const nearest_stance = 26.0
 const shuffle_speed = 34.0
 const stagger_speed = 45.0
 const seconds_to_lower = 0.55
@@ -41,6 +41,9 @@ pub fn Wombat.rump_x(self) -> F64 {
 }
 
 pub fn Wombat.rump_height(self) -> F64 { @full_height * ease(@lift, to: 0.85) }
+
+// On tiptoe, the wombat needs this much more room above it.
+pub const tiptoe_room = 26.0
 
 // The same wombat for a small picture, in which it rises only a little and doesn't lean back.
 pub fn Wombat.on_tiptoe(self) -> Wombat { Wombat { ..self, lift: 0.45 * @lift, full_height: 40.0 } }
