@@ -16,8 +16,9 @@ const longest_frame_ms = 250.0
 pub var night = new_night(:loaf)
 pub var camera = camera_for(@night)
 
-// The rock's best as the night began. The record itself changes before the verdict.
-pub var line = line_on(@night.world.rock)
+// The height to beat, which is the rock's record as the night began. The record itself changes
+// before the verdict.
+pub var best = best_on(@night.world.rock)
 pub var let_go_early = false
 var unspent_ms = 0.0
 var proposed: Rock? = none
@@ -27,7 +28,12 @@ pub live question: Rock? = if @night.is_at_stake() { @proposed } else { none }
 
 // This is none until the inspector has spoken.
 pub live report: Report? = if @night.morning_ms >= verdict_ms { inspect(@night) } else { none }
-pub live new_best: Text? = if @report is some(report) { announcement(report, @line) } else { none }
+
+pub live new_best_words: Text? = if @report is some(report) {
+  announcement(report, @best)
+} else {
+  none
+}
 
 // This doesn't wait for the inspector, since the player may not.
 task keep_record {
@@ -54,7 +60,7 @@ pub fn abandon() {
 
 fn begin(rock: Rock) {
   @night = new_night(rock)
-  @line = line_on(rock)
+  @best = best_on(rock)
   @proposed = none
   @let_go_early = false
   inquest.forget()
@@ -62,7 +68,7 @@ fn begin(rock: Rock) {
 
 fn new_night(rock: Rock) -> Night { Night(rock, weather_seconds: F64(Random.below(600))) }
 
-fn line_on(rock: Rock) -> Best? { Best.of(try records.best_on(rock)) }
+fn best_on(rock: Rock) -> Best? { Best.of(try records.height_on(rock)) }
 
 pub fn advance(frame_ms: F64, intent: Intent) {
   ms = min(frame_ms, longest_frame_ms)

@@ -16,7 +16,7 @@ pub view ReportCard(report: Report) {
       <div><dt>"Cubes elsewhere"</dt><dd>{report.fallen}</dd></div>
       <div><dt>"Looks taken"</dt><dd>{report.looks}</dd></div>
     </dl>
-    if game.new_best is some(words) { <p class="new-best">{words}</p> }
+    if game.new_best_words is some(words) { <p class="new-best">{words}</p> }
     <p class="remark">{report.remark()}</p>
     <p class="stamp">{verdict}</p>
   </section>

@@ -42,7 +42,7 @@ pub view Captions() {
         }
       } else if game.report is some(report) {
         "The inspector measures {report.height} mm, and says, “{verdict}”"
-        if game.new_best is some(words) { " " <b>{words}</b> }
+        if game.new_best_words is some(words) { " " <b>{words}</b> }
       } else if game.night.last_landing is some(landing) {
         <Heard cube={game.night.world.landed} landing={landing}/>
       } else if game.night.has_begun() {
@@ -53,7 +53,7 @@ pub view Captions() {
     </p>
     if inquest.is_open {
       <Findings/>
-    } else if game.new_best is none {
+    } else if game.new_best_words is none {
       <p class="thought">"“{thought(game.night, game.let_go_early)}”"</p>
     }
     // The tally and the tag are printed in the picture, where a screen reader can't get at them.
@@ -61,7 +61,7 @@ pub view Captions() {
       if shows_tally(game.night) { {game.night.tally.totals()} }
     </p>
     <p class="best sr-only" aria-live="polite" aria-atomic="true">
-      if tag_for(game.night, game.line) is some(tag) { {tag.words()} }
+      if tag_for(game.night, game.best) is some(tag) { {tag.words()} }
     </p>
   </div>
 }

@@ -9,7 +9,7 @@ Records is Json
 
 live records = storage.slot("records", Records {})
 
-pub fn best_on(rock: Rock) -> Int? { @records.value.heights.get(rock.name) }
+pub fn height_on(rock: Rock) -> Int? { @records.value.heights.get(rock.name) }
 
 pub fn enter(rock: Rock, height: Int) {
   @records.change(it => it.heights[rock.name] = max(height, it.heights.get(rock.name) else 0))

@@ -19,7 +19,7 @@ pub view RockList() {
       for rock in Rock.all {
         <button aria-pressed={rock == @chosen} on.click={choose(rock, event)}>
           {rock.title}
-          if records.best_on(rock) is some(height) { <small>" best {height} mm"</small> }
+          if records.height_on(rock) is some(height) { <small>" best {height} mm"</small> }
         </button>
       }
     </div>

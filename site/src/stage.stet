@@ -20,7 +20,7 @@ fn animate(canvas: HTMLCanvasElement) {
     fit(canvas)
     match inquest.shown {
       some(event) => draw_exhibit(press, game.night.world.rock, event)
-      none => draw_scene(press, game.night, game.camera, game.line)
+      none => draw_scene(press, game.night, game.camera, game.best)
     }
 
     // The morning waits for the inquest, so that it comes back just as it was.
@@ -34,7 +34,7 @@ fn animate(canvas: HTMLCanvasElement) {
 pub fn copy_of_scene() -> HTMLCanvasElement {
   stage = document.element("canvas#scene")
   pen = lasting_pen(F64(stage.width), F64(stage.height))
-  draw_scene(Press(pen, pixel_ratio()), game.night, game.camera, game.line)
+  draw_scene(Press(pen, pixel_ratio()), game.night, game.camera, game.best)
   pen.canvas
 }
 

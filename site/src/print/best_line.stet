@@ -10,16 +10,16 @@ const margin = 1.5
 const row_height = 12.0
 
 // Both are measured in the sheet's units, so they keep their size as the camera moves.
-pub fn draw_best(press: Press, frame: Frame, night: Night, tag: Tag) {
+pub fn draw_line_and_tag(press: Press, frame: Frame, night: Night, tag: Tag) {
   sheet = press.sheet()
   unit = sheet.unit() / frame.scale
   y = line_y(night, tag.best)
   press.at(frame.left, y, () => {
     press.pen.scale(unit, unit)
-    line = Path2D("M0 0H{frame.width / unit}")
-    press.knock_out_line(line, 3.4)
+    dashes = Path2D("M0 0H{frame.width / unit}")
+    press.knock_out_line(dashes, 3.4)
     press.pen.set_line_dash([5.0, 5.0])
-    for ink in Ink.all { press.line(line, ink, 1.3) }
+    for ink in Ink.all { press.line(dashes, ink, 1.3) }
   })
 
   place = place_tag(sheet, frame, night, tag.best)
@@ -42,18 +42,20 @@ fn draw_tag(press: Press, tag: Tag, shape: Shape) {
   if not tag.is_checked { press.faded(0.22, () => press.fill(card, :pink)) }
   press.line(card, :blue, 0.8)
 
-  rows = rows_of(tag.words(), shape)
+  rows = rows_of(tag, shape)
   for i, row in rows {
     down = row_height * (F64(i) - F64(rows.size - 1) / 2.0)
     press.at(0.0, down, () => press.letter(row, :blue, size: 11.0, room: width - 3.0))
   }
 }
 
-fn rows_of(words: Str, shape: Shape) -> List<Text> {
-  broken = words.replace(": ", ":\n")
-  rows = if shape == :narrow { broken.replace("Best ", "Best\n") } else { broken }
-  rows.lines().map(row => Text(row))
+fn rows_of(tag: Tag, shape: Shape) -> List<Text> {
+  (label, height, progress) = tag.pieces()
+  match shape {
+    :wide => ["{label} {height}", progress]
+    :narrow => [label, height, progress]
+  }
 }
 
-expect rows_of("Best 60 mm: 4 more", :wide) == ["Best 60 mm:", "4 more"]
-expect rows_of("Best 60 mm: beaten", :narrow) == ["Best", "60 mm:", "beaten"]
+expect rows_of(Tag { best: 60, more: 4, is_checked: true }, :wide) == ["Best 60 mm:", "4 more"]
+expect rows_of(Tag { best: 60, more: 0, is_checked: true }, :narrow) == ["Best", "60 mm:", "beaten"]

@@ -2,7 +2,7 @@
 import ../rules/best { Best, tag_for }
 import ../rules/inspection { shows_tally }
 import ../rules/night { Night }
-import ./best_line { draw_best }
+import ./best_line { draw_line_and_tag }
 import ./camera { Camera }
 import ./impression
 import ./inset { draw_inset }
@@ -15,13 +15,13 @@ import ./sheet { Frame }
 import ./tally_marks { draw_tally }
 import ./wombat_figure { draw_wombat }
 
-pub fn draw_scene(press: Press, night: Night, camera: Camera, line: Best?) {
+pub fn draw_scene(press: Press, night: Night, camera: Camera, best: Best?) {
   sheet = press.sheet()
   frame = camera.frame(sheet.width, sheet.height)
-  press.run(() => press.through(frame, () => draw_night(press, frame, night, line)))
+  press.run(() => press.through(frame, () => draw_night(press, frame, night, best)))
 }
 
-fn draw_night(press: Press, frame: Frame, night: Night, line: Best?) {
+fn draw_night(press: Press, frame: Frame, night: Night, best: Best?) {
   hour = impression.hour(night)
   drift = impression.drift(night)
   bend = night.world.breeze() / 30.0
@@ -32,7 +32,7 @@ fn draw_night(press: Press, frame: Frame, night: Night, line: Best?) {
   scenery.draw_bush(press, frame, drift, bend)
 
   // Whatever is printed from here on passes in front of the line, its tag and the tally.
-  if tag_for(night, line) is some(tag) { draw_best(press, frame, night, tag) }
+  if tag_for(night, best) is some(tag) { draw_line_and_tag(press, frame, night, tag) }
   if shows_tally(night) { draw_tally(press, night.tally) }
   scenery.draw_rock(press, night.world.rock)
   draw_wombat(press, night.wombat, mood, facing, drift)

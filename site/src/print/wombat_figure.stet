@@ -96,7 +96,7 @@ fn draw_leg(press: Press, wombat: Wombat, hip: F64, beat: F64, shade: F64, drift
   press.at(x, y, () => press.line(Path2D("M-10-3l-5 3M-6-3l-3 3M-2-3l-2 3"), :blue, 1.0))
 }
 
-pub fn draw_hide(press: Press, shape: Path2D, shade: F64, drift: F64) {
+fn draw_hide(press: Press, shape: Path2D, shade: F64, drift: F64) {
   press.knock_out(shape, margin: 1.8)
   press.tint(shape, :blue, shade)
   press.line(shape, :blue, 1.6)
