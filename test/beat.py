@@ -1,18 +1,13 @@
 #!/usr/bin/env python3
 """Plays nights with a height to beat in the built page, and watches its line and tag."""
-from studio import open_studio
+from studio import SIZES, cubes_at, open_studio
 
-# Each cube is how many milliseconds to shuffle, and then to hold Space. These land at 0, 1, -1, 0,
-# 1 and 0, these all at 0, and these at 4, 11, 13 and 14, which brings them all down.
-UPRIGHT = [(1000, 1100), (400, 800), (300, 800), (1100, 1200), (300, 1000), (100, 1100)]
-PERFECT = [
-    (1000, 1100), (400, 1000), (900, 1500), (200, 900), (600, 1000), (1000, 1000), (0, 1600),
-    (100, 1400), (1000, 1400), (200, 1200), (1000, 1100), (400, 1200), (600, 1600), (0, 2900),
-    (100, 2300), (100, 1200), (1100, 1300), (200, 1300), (800, 1700), (400, 1700),
-]
-DOOMED = [(1100, 1200), (900, 1300), (300, 1400), (900, 1700)]
+UPRIGHT = cubes_at(0, 1, -1, 0, 1, 0)
+PERFECT = cubes_at(*[0] * 20)
 
-SIZES = [(1280, 720), (576, 360), (320, 480)]
+# The last of these brings them all down.
+DOOMED = cubes_at(4, 11, 13, 14)
+
 AXES = [("left", "right"), ("top", "bottom")]
 
 # A frame lists, in order, each word and each outline from the table, with its bounds in pixels. The
@@ -60,34 +55,26 @@ watch(pen, "fillText", (context, [words, , , room]) => {
   note(context, "words", [-width / 2, -size / 2, width, size], { words })
 })
 
-window.record = async ({ cubes, until_verdict }) => {
-  await begin()
+// The rump takes 550 ms to sink.
+addEventListener("keydown", ({ code }) => { if (code == "Space") rump_down_at = Infinity })
+addEventListener("keyup", ({ code }) => { if (code == "Space") rump_down_at = now + 550 })
+before_frame.add(() => sheet = [])
 
-  // From here on, every frame is kept, apart from those that are only `step`ped through.
-  const frames = [], text = query => document.querySelector(query)?.textContent, step = pass
-  pass = async ms => {
-    for (; ms > 0; ms -= 100) {
-      sheet = []
-      await step(100)
-      const { width, height } = document.querySelector("canvas")
-      const [said, caption] = [".best", ".caption"].map(text)
-      frames.push({ sheet: [...sheet], width, height, said, caption, is_rump_up: now < rump_down_at })
-    }
-  }
-  for (const [shuffle, raise] of cubes) {
-    await hold("ArrowRight", shuffle)
-    rump_down_at = now + raise + 550
-    await hold("Space", raise)
-    await pass(1000)
-  }
+function see() {
+  const { width, height } = canvas(), [said, caption] = [".best", ".caption"].map(text)
+  return { sheet: [...sheet], width, height, said, caption, is_rump_up: now < rump_down_at }
+}
+
+async function record({ cubes, until_verdict }) {
+  await begin()
+  const frames = await film(see, () => play(cubes))
   if (!until_verdict) return { frames }
-  while (text(".clock b") != "5:00 am") await step(100)
-  while (!text(".report")) await pass(100)
-  const [report, saved] = [text(".report dl"), localStorage.records]
-  ;[...document.querySelectorAll("button")].find(each => each.textContent == "Inquest").click()
-  await step(100)
-  await pass(100)
-  return { inquest: frames.pop(), verdict: frames.pop(), frames, report, saved }
+  await wait_for_dawn()
+  frames.push(...await film(see, wait_for_verdict))
+  const verdict = frames.pop(), report = text(".report dl"), saved = localStorage.records
+  press("Inquest")
+  await pass(200)
+  return { frames, verdict, report, saved, inquest: see() }
 }
 """
 
@@ -133,7 +120,7 @@ def check_height(frame, best):
     assert abs((cube["bottom"] - take_apart(frame)[0]["top"]) / cube["scale"] - best) < 0.01, frame
 
 
-def watch(record, size, best, cubes, until_verdict=False):
+def check_night(record, size, best, cubes, until_verdict=False):
     night = record({"cubes": cubes, "until_verdict": until_verdict}, size, best)
     for frame in night["frames"]:
         check(frame, best)
@@ -145,26 +132,26 @@ def watch(record, size, best, cubes, until_verdict=False):
 def main():
     with open_studio(WATCHER) as record:
         for size in SIZES:
-            last = watch(record, size, 600, UPRIGHT)["frames"][-1]
+            last = check_night(record, size, 600, UPRIGHT)["frames"][-1]
             line, tag, _, _ = take_apart(last)
             assert last["said"] == "Best 600 mm: 25 more" and len(find(last, "mark")) == 6, last
             assert line["top"] < 0 and tag["top"] < 22 * tag["scale"], last
 
-            last = watch(record, size, 20, PERFECT)["frames"][-1]
+            last = check_night(record, size, 20, PERFECT)["frames"][-1]
             line, tag, _, _ = take_apart(last)
             assert last["caption"].startswith("Cube 20: Clack") and len(find(last, "box")) == 2, last
             assert last["said"] == "Best 20 mm: beaten" and line["top"] > last["height"], last
             assert tag["bottom"] > last["height"] - 3 * tag["scale"], last
 
             # The tag is pink for as long as it's wrong, and turns pale as it's put right at dawn.
-            night = watch(record, size, 60, DOOMED, until_verdict=True)
+            night = check_night(record, size, 60, DOOMED, until_verdict=True)
             told = [(frame["said"][12:], take_apart(frame)[1]["is_pink"]) for frame in night["frames"]]
             counts = [(f"{more} more", True) for more in [4, 3, 2, 1]]
             assert list(dict.fromkeys(told)) == [*counts, ("beaten", True), ("4 more", False)], told
 
         # With the line and the tag taken away, each frame is that of a night which never had them.
         plan = {"cubes": UPRIGHT[:4], "until_verdict": True}
-        lined, plain = watch(record, SIZES[0], 60, **plan), record(plan, SIZES[0])
+        lined, plain = check_night(record, SIZES[0], 60, **plan), record(plan, SIZES[0])
         assert lined["frames"][-1]["said"] == "Best 60 mm: beaten", lined["frames"][-1]
         for with_line, without in zip(lined.pop("frames"), plain.pop("frames"), strict=True):
             assert take_apart(with_line)[3] == without["sheet"], (with_line, without)

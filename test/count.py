@@ -1,6 +1,6 @@
 #!/usr/bin/env python3
 """Drops cubes wide in the built page, and counts them on the ground by their pixels."""
-from studio import open_studio
+from studio import MISS, open_studio
 
 # The grain and the dots make one patch of a cube a little darker than another.
 GRAIN = 0.85
@@ -33,38 +33,31 @@ function light(picture, { x, y, scale }, across = 0, down = 0) {
   return sums.map(sum => sum / size ** 2)
 }
 
-async function see() {
-  cubes = []
-  await pass(100)
-  const canvas = document.querySelector("canvas"), steps = [-8, -4, 0, 4, 8]
-  const picture = canvas.getContext("2d").getImageData(0, 0, canvas.width, canvas.height)
+before_frame.add(() => cubes = [])
+
+function see() {
+  const { width, height } = canvas(), steps = [-8, -4, 0, 4, 8]
+  const picture = canvas().getContext("2d").getImageData(0, 0, width, height)
   const patches = cube =>
     steps.flatMap(across => steps.map(down => light(picture, cube, across, down)))
   return {
     cubes: cubes.map(cube => ({ ...cube, light: light(picture, cube) })),
     darkest: Math.min(...cubes.flatMap(patches).map(([red, green, blue]) => red + green + blue)),
-    thought: document.querySelector(".thought").textContent,
+    thought: text(".thought"),
   }
 }
 
-async function miss(count) {
-  for (let cube = 0; cube < count; cube++) {
-    await hold("Space", 2000)
-    await pass(1000)
-  }
-}
-
-window.record = async ({ first, more }) => {
+async function record({ first, more }) {
   await begin()
-  await miss(first)
-  document.querySelector("[aria-label=Look]").click()
-  const look = []
-  while (look.length < 30) look.push(await see())
+  await play(first)
+  press("Look")
+  const look = await film(see, () => pass(3000))
   if (!more) return { look }
-  await miss(more)
-  const away = await see()
-  while (!document.querySelector(".report")) await pass(1000)
-  return { look, away, dawn: await see() }
+  await play(more)
+  await next_frame()
+  const away = see()
+  await wait_for_verdict()
+  return { look, away, dawn: see() }
 }
 """
 
@@ -77,8 +70,8 @@ def on_ground(sight, ink):
 def main():
     with open_studio(COUNTER) as record:
         for size, more in [((1280, 720), 3), ((390, 844), 17)]:
-            alone = record({"first": 1}, size)["look"][-1]
-            night = record({"first": 12, "more": more}, size)
+            alone = record({"first": [MISS]}, size)["look"][-1]
+            night = record({"first": [MISS] * 12, "more": [MISS] * more}, size)
             seen, away, dawn = night["look"][-1], night["away"], night["dawn"]
             darkest = min(sight["darkest"] for sight in [*night["look"], away, dawn])
             assert darkest > GRAIN * alone["darkest"], (size, darkest, alone["darkest"])

@@ -57,22 +57,22 @@ watch(pen, "stroke", (context, [path]) => {
 async function shuffle(key) {
   sheet = { wombats: [], cubes: [] }
   await hold(key, 100)
-  const { width, height } = document.querySelector("canvas")
-  const believed = parseInt(document.querySelector(".believed b").textContent)
+  const { width, height } = canvas()
+  const believed = parseInt(text(".believed b"))
   return structuredClone({ ...sheet, width, height, believed })
 }
 
 // Each walk begins as a cube is let go, while the rump is still on its way down.
-window.record = async ({ rock, walks }) => {
+async function record({ rock, walks }) {
   await begin()
-  const buttons = [...document.querySelectorAll("button")], frames = []
-  buttons.find(button => button.textContent.startsWith(rock)).click()
+  press(rock)
+  const frames = []
   for (let cube = 0; ; cube++) {
     await hold("Space", 1500 + 100 * Math.ceil(cube / 3))
     const [key, steps] = walks[cube % walks.length]
     for (let step = 0; step < steps; step++) {
       const frame = await shuffle(key)
-      if (document.querySelector(".clock b").textContent == "5:00 am") return frames
+      if (is_dawn()) return frames
       frames.push(frame)
     }
   }

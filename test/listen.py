@@ -46,15 +46,14 @@ window.BiquadFilterNode = class extends BiquadFilterNode {
   }
 }
 
-window.record = async shuffles => {
+async function record(shuffles) {
   await begin()
-  const caption = () => document.querySelector(".caption").textContent
+  const caption = () => text(".caption")
   const landings = []
   for (const ms of shuffles) {
-    await hold("ArrowRight", ms)
-    await hold("Space", 1200)
+    await drop(ms, 1200, 0)
     const before = caption(), end = now + 1000
-    while (caption() == before && now < end) await pass(100)
+    while (caption() == before && now < end) await next_frame()
     landings.push({ seconds: now / 1000, caption: caption(), grit })
     await pass(end - now)
   }

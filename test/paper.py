@@ -15,14 +15,13 @@ TALL_WINDOWS = {
 
 READER = """
 run_dry()
-window.begin = begin
 
-window.places = () => ["canvas", ".controls"].map(query => {
+const places = () => ["canvas", ".controls"].map(query => {
   const { x, y, width, height } = document.querySelector(query).getBoundingClientRect()
   return [x, y, width, height].map(Math.round)
 })
 
-window.colors_in = async (png, areas) => {
+async function colors_in(png, areas) {
   const bytes = Uint8Array.from(atob(png), letter => letter.charCodeAt())
   const picture = await createImageBitmap(new Blob([bytes])), colors = new Set()
   const pen = new OffscreenCanvas(picture.width, picture.height).getContext("2d")

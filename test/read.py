@@ -39,29 +39,28 @@ async function read() {
   return {
     words: [...sheet.words],
     pink_alone: sheet.pink.filter(shape => !sheet.blue.includes(shape)).length,
-    caption: document.querySelector(".caption").textContent,
-    totals: document.querySelector(".tally").textContent,
+    caption: text(".caption"),
+    totals: text(".tally"),
   }
 }
 
-window.record = async ({ rock, until_verdict }) => {
+async function record({ rock, until_verdict }) {
   await begin()
-  const button = label => [...document.querySelectorAll("button")]
-    .find(each => each.textContent.startsWith(label))
-  button(rock).click()
+  press(rock)
   const landings = []
   for (const ms of [1000, 600, 0]) {
-    await hold("ArrowRight", ms)
-    await hold("Space", 1200)
-    await pass(800)
+    await drop(ms, 1200, 800)
     landings.push(await read())
   }
-  button("Look").click()
+  press("Look")
   await pass(1000)
   const turned = await read()
   await pass(1000)
   const corrected = await read()
-  if (until_verdict) await hold("ArrowLeft", 90000)
+  if (until_verdict) {
+    await hold("ArrowLeft", 100)
+    await wait_for_verdict()
+  }
   return { landings, turned, corrected, last: await read() }
 }
 """

@@ -1,22 +1,9 @@
 #!/usr/bin/env python3
 """Lands cubes at known places in the built page, and reads what it prints about them afterward."""
-from studio import open_studio
-
-# Each cube is how many milliseconds to shuffle, and then to hold Space, to land at that place.
-PLAYS = {
-    (4, 11, 13, 14): [(1100, 1200), (900, 1300), (300, 1400), (900, 1700)],
-    (0, -6, -14, 6, 14): [(1000, 1200), (400, 1300), (300, 1400), (200, 1300), (1100, 1700)],
-    (4, 12): [(1100, 1200), (700, 1800)],
-    (3, 9): [(1100, 1300), (900, 1200)],
-    (5, 14): [(1300, 1300), (1700, 2000)],
-}
-MISS = (0, 2000)
+from studio import MISS, SIZES, cubes_at, open_studio
 
 # These miss 28 times to the left, and then land at 4 and 12.
 THIRTY = [(0, 1900)] * 28 + [(200, 1900), (100, 2900)]
-LOOK = ()
-
-SIZES = [(1280, 720), (576, 360), (320, 480)]
 
 # A sheet lists, in order, each word and each shape from the table, with where it was put in pixels.
 # Its `place` is in millimetres, and it's `solid` if it's filled with all the ink that a cube takes.
@@ -61,25 +48,16 @@ async function read() {
   return [...sheet]
 }
 
-const button = label =>
-  [...document.querySelectorAll("button")].find(each => each.textContent.startsWith(label))
-const press = label => button(label).click()
-
-window.record = async ({ cubes, until_dawn = true }) => {
+async function record({ cubes, then_looks, until_dawn = true }) {
   await begin()
-  for (const [shuffle, raise] of cubes) {
-    if (!raise) {
-      press("Look")
-      await hold("ArrowLeft", 2500)
-      continue
-    }
-    await hold("ArrowRight", shuffle)
-    await hold("Space", raise)
-    await pass(1000)
+  await play(cubes)
+  if (then_looks) {
+    press("Look")
+    await hold("ArrowLeft", 2500)
   }
   const night = await read()
   if (!until_dawn) return { night }
-  while (!document.querySelector(".report")) await pass(100)
+  await wait_for_verdict()
   const dawn = await read()
   press("Inquest")
   await pass(100)
@@ -88,7 +66,7 @@ window.record = async ({ cubes, until_dawn = true }) => {
     press("Next")
     pages.push(await read())
   }
-  const findings = [...document.querySelectorAll(".findings > *")].map(each => each.textContent)
+  const findings = texts(".findings > *")
   return { night, dawn, pages, findings }
 }
 """
@@ -178,7 +156,7 @@ def check_thirty(seen):
 
 def main():
     with open_studio(READER) as record:
-        seen = record({"cubes": PLAYS[4, 11, 13, 14]})
+        seen = record({"cubes": cubes_at(4, 11, 13, 14)})
         marks = ["Scuff right", "Scrape right", "Click right", "Click right dark"]
         check_tally(seen["night"], marks, "Left 0, right 4, thuds 4+")
         assert tally_of(seen["dawn"]) == [], seen["dawn"]
@@ -187,17 +165,18 @@ def main():
         check_page(seen["pages"][2], [4, 11, 13], [0] * 3, [], (28 / 3, 0))
         check_page(seen["pages"][3], [], [0] * 4, [4, 11, 13, 14], (10.5, 0))
 
-        seen = record({"cubes": PLAYS[0, -6, -14, 6, 14]})
+        seen = record({"cubes": cubes_at(0, -6, -14, 6, 14)})
         marks = ["Scrape left", "Scrape left dark", "Scrape right", "Scrape right dark"]
         check_tally(seen["night"], ["Clack centre", *marks], "Left 2, right 2, thuds 4")
         check_page(seen["pages"][2], [0], [0] * 3, [-6, -14], (-10, 1))
 
-        seen = record({"cubes": [*PLAYS[4, 12], LOOK]})
+        seen = record({"cubes": cubes_at(4, 12), "then_looks": True})
         assert tally_of(seen["night"]) == [], seen["night"]
         check_page(seen["pages"][1], [4, 12], [0, 0], [], (12, 1))
         check_page(seen["pages"][2], [4, 12], [4, 12], [], (12, 1))
 
-        alike = [record({"cubes": PLAYS[each], "until_dawn": False}) for each in [(3, 9), (5, 14)]]
+        plays = [cubes_at(3, 9), cubes_at(5, 14)]
+        alike = [record({"cubes": cubes, "until_dawn": False}) for cubes in plays]
         check_tally(alike[0]["night"], ["Scuff right", "Scrape right"], "Left 0, right 2, thuds 0")
         assert tally_of(alike[0]["night"]) == tally_of(alike[1]["night"]), alike
 

@@ -1,6 +1,6 @@
 #!/usr/bin/env python3
 """Resets the browser's graphics under the built page, and compares it with one that's left alone."""
-from studio import open_site
+from studio import cubes_at, open_site
 
 # These draw the canvas on a GPU, and start that again however often it's crashed.
 FLAGS = """
@@ -11,9 +11,7 @@ FLAGS = """
 WITNESS = """
 const inks = { "#155fc7": "blue", "#ff4f9a": "pink" }
 const pen = CanvasRenderingContext2D.prototype
-const stage = () => document.querySelector("canvas")
-const texts = query => [...document.querySelectorAll(query)].map(each => each.textContent)
-const next = type => new Promise(done => stage().addEventListener(type, done, { once: true }))
+const next = type => new Promise(done => canvas().addEventListener(type, done, { once: true }))
 let is_painting = false, cubes = [], place, take_print, seed = 1
 
 // Every night has the same weather, and nothing is really downloaded.
@@ -28,7 +26,7 @@ watch(URL, "createObjectURL", (_, [file]) => take_print(file))
 for (const name of ["fill", "stroke", "fillText"]) {
   const paint = pen[name]
   pen[name] = function (...args) {
-    if (is_painting || this.canvas != stage()) paint.apply(this, args)
+    if (is_painting || this.canvas != canvas()) paint.apply(this, args)
   }
 }
 
@@ -44,45 +42,28 @@ async function digest(file) {
   return new Uint8Array(await crypto.subtle.digest("SHA-1", await file.arrayBuffer())).join()
 }
 
-function press(label) {
-  const buttons = [...document.querySelectorAll("button")]
-  buttons.find(button => button.textContent.startsWith(label)).click()
+let lost, restored
+function expect_reset() { [lost, restored] = ["contextlost", "contextrestored"].map(next) }
+
+function keep_print() {
+  press("Keep the print")
+  return new Promise(done => take_print = done).then(digest)
 }
 
-Object.assign(window, {
-  begin, pass, hold, press,
-  expect_reset() { [window.lost, window.restored] = ["contextlost", "contextrestored"].map(next) },
-  async drop(...plan) {
-    for (const [shuffle, raise] of plan) {
-      await hold("ArrowRight", shuffle)
-      await hold("Space", raise)
-      await pass(1000)
-    }
-  },
-  async wait_for_verdict() {
-    // The game takes frames of up to a quarter of a second.
-    for (; !texts(".report").length; now += 150) await pass(100)
-  },
-  keep_print() {
-    press("Keep the print")
-    return new Promise(done => take_print = done).then(digest)
-  },
-  async see() {
-    // Calls left over from unpainted frames could split this one in two, and alter its rounding.
-    stage().getContext("2d").reset()
-    ;[is_painting, cubes] = [true, []]
-    await pass(100)
-    is_painting = false
-    const picture = await digest(await new Promise(done => stage().toBlob(done)))
-    const [[tally], report, [words]] = [".tally", ".report dd", "main"].map(texts)
-    return { picture, cubes, tally, report, words, saved: localStorage.records ?? null }
-  },
-})
+async function see() {
+  // Calls left over from unpainted frames could split this one in two, and alter its rounding.
+  canvas().getContext("2d").reset()
+  ;[is_painting, cubes] = [true, []]
+  await next_frame()
+  is_painting = false
+  const picture = await digest(await new Promise(done => canvas().toBlob(done)))
+  const [tally, report, words] = [text(".tally"), texts(".report dd"), text("main")]
+  return { picture, cubes, tally, report, words, saved: localStorage.records ?? null }
+}
 """
 
-# The first cube lands at 4, and the others at 11 and 13.
-ONE_CUBE = "drop([1100, 1200])"
-THREE_CUBES = "drop([1100, 1200], [900, 1300], [300, 1400])"
+ONE_CUBE = f"play({cubes_at(4)})"
+THREE_CUBES = f"play({cubes_at(4, 11, 13)})"
 
 # These get to every kind of picture, and every way of starting one. A tuple is a change of screen.
 WHOLE_GAME = [

@@ -4,6 +4,7 @@ import functools
 import http.server
 import json
 import os
+import pathlib
 import shutil
 import signal
 import sys
@@ -11,49 +12,21 @@ import tempfile
 import threading
 from subprocess import PIPE, Popen
 
-# Frames come only when they're asked for, so nothing depends on how fast the machine is.
-CLOCKWORK = """
-let now = 0, waiting = []
-const settle = () => new Promise(done => setTimeout(done))
-localStorage.clear()
-if (location.search) localStorage.records = `{"heights":{"loaf":${location.search.slice(1)}}}`
-window.requestAnimationFrame = callback => waiting.push(callback)
+HERE = pathlib.Path(__file__).parent
 
-async function pass(ms) {
-  for (const end = now + ms; now < end;) {
-    now += 100
-    for (const callback of waiting.splice(0)) callback(now)
-    do await settle(); while (!waiting.length)
-  }
-}
+# The three windows that the whole game is promised to fit.
+SIZES = [(1280, 720), (576, 360), (320, 480)]
 
-async function hold(code, ms) {
-  const send = type => document.querySelector("main")
-    .dispatchEvent(new KeyboardEvent(type, { code, bubbles: true, cancelable: true }))
-  send("keydown")
-  await pass(ms)
-  send("keyup")
-}
+# A cube is how many milliseconds to shuffle backward, and then to hold Space. This one goes wide to
+# the left.
+MISS = [0, 2000]
 
-function watch(owner, name, note) {
-  const call = owner[name]
-  owner[name] = function (...args) {
-    const result = call.apply(this, args)
-    note(this, args, result)
-    return result
-  }
-}
 
-// A script that reads no pixels is much quicker if none are painted.
-function run_dry() {
-  for (const name of ["fill", "stroke"]) CanvasRenderingContext2D.prototype[name] = () => {}
-}
-
-async function begin() {
-  while (!waiting.length || !document.querySelector("canvas")) await settle()
-  await pass(300)
-}
-"""
+def cubes_at(*places):
+    """The cubes that begin a night on The Loaf by landing at these places."""
+    plays = json.loads((HERE / "plays.json").read_text())
+    play = next(each for each in plays if each["places"][:len(places)] == list(places))
+    return play["drops"][:len(places)]
 
 
 class Tab:
@@ -137,12 +110,13 @@ def serve(folder):
 
 @contextlib.contextmanager
 def open_site(script, flags=()):
-    """Gives a tab that runs `script` before each page that it loads, and the site's address."""
+    """Gives a tab that runs the tools and `script` before each page, and the site's address."""
     signal.signal(signal.SIGALRM, lambda *_: sys.exit("the page took too long"))
     signal.alarm(300)
     address = serve(os.environ["SITE"])
     with open_tab(flags) as tab:
-        tab.call("Page.addScriptToEvaluateOnNewDocument", source="{" + CLOCKWORK + script + "}")
+        tools = (HERE / "player.js").read_text()
+        tab.call("Page.addScriptToEvaluateOnNewDocument", source=tools + script)
         yield tab, address
 
 
