@@ -10,59 +10,27 @@ DOOMED = cubes_at(4, 11, 13, 14)
 
 AXES = [("left", "right"), ("top", "bottom")]
 
-# A frame lists, in order, each word and each outline from the table, with its bounds in pixels. The
-# tag and the inset are the only boxes that are ruled round with a plain rectangle, but for the tape.
+# A frame lists, in order, each word and each of these outlines. The tag and the inset are the only
+# boxes that are ruled round, but for the tape.
 WATCHER = """
-const shapes = [
-  ["M0 0H", "line", [0, 0, 0, 0]],
-  ["M-7-9.4H7", "cube", [-10, -10, 20, 20]],
-  ["M-124-44", "wombat", [-132, -83, 151, 74]],
-  ["M-38-94", "inspector", [-57, -140, 105, 140]],
-  ["M-25-10H25L35", "sign", [-25, -10, 60, 20]],
-  ["M-25-10H25L25 0L25 10H-25L-35", "sign", [-35, -10, 60, 20]],
-  ["M-25-10H25", "sign", [-25, -10, 50, 20]],
-  ...["M-15-7H21", "M-21-7H"].map(start => [start, "mark", [-22, -7, 44, 14]]),
-]
-const pen = CanvasRenderingContext2D.prototype
-let sheet = [], is_pink = false, rump_down_at = 0
-
-run_dry()
-window.Path2D = class extends Path2D {
-  constructor(outline = "") {
-    super(outline)
-    ;[, this.kind, this.box] = shapes.find(([start]) => outline.startsWith(start)) ?? []
-    if (this.kind == "line") this.box = [0, 0, parseFloat(outline.slice(5)), 0]
-  }
-}
-watch(Path2D.prototype, "rect", (path, box) => Object.assign(path, { kind: "box", box }))
-function note(context, kind, [x, y, width, height], more) {
-  const move = context.getTransform(), scale = Math.hypot(move.a, move.b)
-  const corners = [[x, y], [x + width, y], [x, y + height], [x + width, y + height]]
-    .map(([x, y]) => move.transformPoint({ x, y }))
-  const [xs, ys] = ["x", "y"].map(axis => corners.map(corner => corner[axis]))
-  const [left, top] = [xs, ys].map(each => Math.min(...each))
-  const [right, bottom] = [xs, ys].map(each => Math.max(...each))
-  sheet.push({ kind, left, top, right, bottom, scale, ...more })
-}
-watch(pen, "stroke", (context, [{ kind, box }]) => {
-  if (!kind || context.strokeStyle == "#f7efdd") return
-  note(context, kind, box, { is_dashed: context.getLineDash().length > 0, is_pink })
-})
-watch(pen, "fill", (context, [{ kind }]) => is_pink = kind == "box" && context.fillStyle == "#ff4f9a")
-watch(pen, "fillText", (context, [words, , , room]) => {
-  const size = parseFloat(context.font.slice(5))
-  const width = Math.min(room, context.measureText(words).width)
-  note(context, "words", [-width / 2, -size / 2, width, size], { words })
-})
+const OUTLINES = ["line", "box", "cube", "wombat", "inspector", "sign", "mark"]
+const is_ruled = ({ act, kind, ink }) => act == "stroke" && ink != "paper" && OUTLINES.includes(kind)
+is_painting = false
 
 // The rump takes 550 ms to sink.
+let rump_down_at = 0
 addEventListener("keydown", ({ code }) => { if (code == "Space") rump_down_at = Infinity })
 addEventListener("keyup", ({ code }) => { if (code == "Space") rump_down_at = now + 550 })
-before_frame.add(() => sheet = [])
 
 function see() {
   const { width, height } = canvas(), [said, caption] = [".best", ".caption"].map(text)
-  return { sheet: [...sheet], width, height, said, caption, is_rump_up: now < rump_down_at }
+  const under_tag = sheet[sheet.findIndex(each => is_ruled(each) && each.kind == "box") - 1]
+  return {
+    sheet: printed(each => is_ruled(each) || each.kind == "words"),
+    is_tag_pink: under_tag?.kind == "box" && under_tag.ink == "pink",
+    is_rump_up: now < rump_down_at,
+    width, height, said, caption,
+  }
 }
 
 async function record({ cubes, until_verdict }) {
@@ -145,7 +113,7 @@ def main():
 
             # The tag is pink for as long as it's wrong, and turns pale as it's put right at dawn.
             night = check_night(record, size, 60, DOOMED, until_verdict=True)
-            told = [(frame["said"][12:], take_apart(frame)[1]["is_pink"]) for frame in night["frames"]]
+            told = [(frame["said"][12:], frame["is_tag_pink"]) for frame in night["frames"]]
             counts = [(f"{more} more", True) for more in [4, 3, 2, 1]]
             assert list(dict.fromkeys(told)) == [*counts, ("beaten", True), ("4 more", False)], told
 

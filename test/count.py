@@ -7,19 +7,6 @@ GRAIN = 0.85
 
 # A patch is twelve millimetres square, and its light is its mean red, green and blue.
 COUNTER = """
-const inks = { "#155fc7": "blue", "#ff4f9a": "pink" }
-const pen = CanvasRenderingContext2D.prototype
-let cubes = [], place
-
-window.Path2D = class extends Path2D {
-  constructor(outline = "") { super(outline); this.is_cube = outline.startsWith("M-7-9.4H7") }
-}
-watch(pen, "translate", (_, args) => place = args)
-watch(pen, "fill", (context, [path]) => {
-  const ink = inks[context.fillStyle], { a, b, e, f } = context.getTransform()
-  if (path.is_cube && ink) cubes.push({ ink, place, x: e, y: f, scale: Math.hypot(a, b) })
-})
-
 function light(picture, { x, y, scale }, across = 0, down = 0) {
   const [left, top, size] = [x + (across - 6) * scale, y + (down - 6) * scale, 12 * scale]
     .map(Math.round)
@@ -33,11 +20,10 @@ function light(picture, { x, y, scale }, across = 0, down = 0) {
   return sums.map(sum => sum / size ** 2)
 }
 
-before_frame.add(() => cubes = [])
-
 function see() {
   const { width, height } = canvas(), steps = [-8, -4, 0, 4, 8]
   const picture = canvas().getContext("2d").getImageData(0, 0, width, height)
+  const cubes = inked_cubes()
   const patches = cube =>
     steps.flatMap(across => steps.map(down => light(picture, cube, across, down)))
   return {
@@ -64,7 +50,7 @@ async function record({ first, more }) {
 
 def on_ground(sight, ink):
     places = [cube["place"] for cube in sight["cubes"] if cube["ink"] == ink]
-    return sorted((x, down) for x, down in places if down > -20)
+    return sorted((x, height) for x, height in places if height < 20)
 
 
 def main():

@@ -6,60 +6,49 @@ from studio import open_studio
 # body's whiskers, nose, ears, back, rump and belly, have full ink and aren't cut off. The inset is
 # the window that a second wombat is printed in.
 FOLLOWER = """
-const inks = { "#155fc7": "blue", "#ff4f9a": "pink" }
-const pen = CanvasRenderingContext2D.prototype
-const extremes = [[-132, -23], [-128, -46], [-107, -79], [-30, -83], [19, -60], [19, -30], [-40, -9]]
-let sheet = { wombats: [], cubes: [] }, points = [], windows = [], saved = []
-let legs = [], hide = [], last_shape
+const EXTREMES = [[-132, -23], [-128, -46], [-107, -79], [-30, -83], [19, -60], [19, -30], [-40, -9]]
+is_painting = false
 
-run_dry()
-window.Path2D = class extends Path2D {
-  constructor(outline = "") { super(outline); this.outline = outline; this.curves = [] }
-}
-const on_sheet = (context, x, y) => context.getTransform().transformPoint({ x, y })
-const gap = ({ x, y }, [from, to]) => Math.max(from.x - x, x - to.x, from.y - y, y - to.y)
-watch(Path2D.prototype, "rect", (path, args) => path.box = args)
-for (const name of ["moveTo", "lineTo"]) watch(Path2D.prototype, name, (path, to) => path.end = to)
-watch(Path2D.prototype, "quadraticCurveTo", (path, args) => {
-  path.curves.push([path.end, args.slice(0, 2), path.end = args.slice(2)])
+const on_sheet = ({ move }, points) => points.map(([x, y]) => move.transformPoint({ x, y }))
+
+// How far a point is outside the bounds.
+const gap = ({ x, y }, { left, top, right, bottom }) =>
+  Math.max(left - x, x - right, top - y, y - bottom)
+
+// Eleven points along each of a path's curves.
+const along = ({ calls }) => calls.flatMap(([name, ...curve], i) => {
+  if (name != "quadraticCurveTo") return []
+  const [from, via, to] = [calls[i - 1].slice(-2), curve.slice(0, 2), curve.slice(2)]
+  return Array.from({ length: 11 }, (_, step) => step / 10).map(t =>
+    [0, 1].map(axis => (1 - t) ** 2 * from[axis] + 2 * t * (1 - t) * via[axis] + t * t * to[axis]))
 })
-const along = ([from, via, to]) => Array.from({ length: 11 }, (_, step) => step / 10).map(t =>
-  [0, 1].map(axis => (1 - t) ** 2 * from[axis] + 2 * t * (1 - t) * via[axis] + t * t * to[axis]))
-watch(pen, "save", () => saved.push(windows))
-watch(pen, "restore", () => windows = saved.pop())
-watch(pen, "clip", (context, [{ box: [x, y, width, height] }]) =>
-  windows = [...windows, [on_sheet(context, x, y), on_sheet(context, x + width, y + height)]])
 
-watch(pen, "stroke", (context, [path]) => {
-  const { outline } = path
-  const ink = inks[context.strokeStyle], { a, b } = context.getTransform(), scale = Math.hypot(a, b)
-  if (ink && outline.startsWith("M-7-9.4H7")) sheet.cubes.push({ ink, scale })
-  if (ink == "blue" && outline.startsWith("M-10-3l-5 3")) {
-    points.push(on_sheet(context, 0, 1))
-    for (const [x, y] of last_shape.curves.flatMap(along)) legs.push(on_sheet(context, x, y))
+function see() {
+  const { width, height } = canvas(), whole_sheet = { left: 0, top: 0, right: width, bottom: height }
+  const strokes = sheet.filter(({ act, ink }) => act == "stroke" && ink == "blue")
+  const first_cube = sheet.findIndex(({ kind, ink }) => kind == "cube" && ink != "paper")
+  const wombats = []
+  let points = [], legs = [], hide, inset_gap
+  for (const [i, each] of strokes.entries()) {
+    if (each.kind == "claws") {
+      points.push(...on_sheet(each, [[0, 1]]))
+      const leg = strokes[i - 1]
+      legs.push(...on_sheet(leg, along(leg.path)))
+    }
+    if (each.kind != "wombat") continue
+    points.push(...on_sheet(each, EXTREMES))
+    if (each.pane) inset_gap = Math.min(...hide.map(point => gap(point, each.pane)))
+    else hide = [...points, ...legs]
+    const is_inside = bounds => points.every(point => gap(point, bounds) <= 0)
+    wombats.push({
+      is_whole: is_inside(whole_sheet) && is_inside(each.pane ?? whole_sheet) && each.strength == 1,
+      is_behind_cubes: first_cube < 0 || sheet.indexOf(each) < first_cube,
+      length: 140 * each.scale,
+    })
+    ;[points, legs] = [[], []]
   }
-  last_shape = path
-  if (ink != "blue" || !outline.startsWith("M-124-44")) return
-  for (const [x, y] of extremes) points.push(on_sheet(context, x, y))
-  const edges = [...windows, [{ x: 0, y: 0 }, { x: context.canvas.width, y: context.canvas.height }]]
-  if (windows.length) sheet.inset_gap = Math.min(...hide.map(point => gap(point, windows[0])))
-  else hide = [...points, ...legs]
-  legs = []
-  const is_inside = points.splice(0).every(({ x, y }) =>
-    edges.every(([from, to]) => from.x <= x && x <= to.x && from.y <= y && y <= to.y))
-  sheet.wombats.push({
-    is_whole: is_inside && context.globalAlpha == 1,
-    is_behind_cubes: sheet.cubes.length == 0,
-    length: 140 * scale,
-  })
-})
-
-async function shuffle(key) {
-  sheet = { wombats: [], cubes: [] }
-  await hold(key, 100)
-  const { width, height } = canvas()
-  const believed = parseInt(text(".believed b"))
-  return structuredClone({ ...sheet, width, height, believed })
+  const cubes = printed(({ act, kind, ink }) => act == "stroke" && kind == "cube" && ink != "paper")
+  return { wombats, cubes, inset_gap, width, height, believed: parseInt(text(".believed b")) }
 }
 
 // Each walk begins as a cube is let go, while the rump is still on its way down.
@@ -71,9 +60,9 @@ async function record({ rock, walks }) {
     await hold("Space", 1500 + 100 * Math.ceil(cube / 3))
     const [key, steps] = walks[cube % walks.length]
     for (let step = 0; step < steps; step++) {
-      const frame = await shuffle(key)
+      await hold(key, 100)
       if (is_dawn()) return frames
-      frames.push(frame)
+      frames.push(see())
     }
   }
 }

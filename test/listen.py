@@ -26,6 +26,8 @@ NIGHTS = [
 
 # The sound goes to a tape.
 RECORDER = """
+is_painting = false
+
 let tape
 window.AudioContext = class extends OfflineAudioContext {
   #state = "suspended"

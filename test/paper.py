@@ -14,7 +14,7 @@ TALL_WINDOWS = {
 }
 
 READER = """
-run_dry()
+is_painting = false
 
 const places = () => ["canvas", ".controls"].map(query => {
   const { x, y, width, height } = document.querySelector(query).getBoundingClientRect()

@@ -87,8 +87,3 @@ async function wait_for_verdict() {
   await wait_for_dawn()
   while (!text(".report")) await next_frame()
 }
-
-// A script that reads no pixels is much quicker if none are painted.
-function run_dry() {
-  for (const name of ["fill", "stroke"]) CanvasRenderingContext2D.prototype[name] = () => {}
-}

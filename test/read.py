@@ -12,33 +12,22 @@ ALWAYS_PINK = 2
 
 # Each shape is known by the calls that made it, and by where it was put.
 READER = """
-const inks = { "#155fc7": "blue", "#ff4f9a": "pink" }
-const pen = CanvasRenderingContext2D.prototype
-const blank = () => ({ blue: [], pink: [], words: [] })
-const place = ({ a, b, c, d, e, f }) => [a, b, c, d, e, f].map(n => Math.round(1000 * n))
-let sheet = blank()
+is_painting = false
 
-window.Path2D = class extends Path2D {
-  constructor(outline = "") { super(outline); this.calls = outline }
+function identity({ path, move }) {
+  if (path.copy) return identity({ path: path.copy.of, move: path.copy.move })
+  const rounded = [..."abcdef"].map(name => Math.round(1000 * move[name]))
+  return `${path.outline} ${path.calls} ${rounded}`
 }
-for (const name of ["moveTo", "lineTo", "quadraticCurveTo", "rect", "ellipse"])
-  watch(Path2D.prototype, name, (path, args) => path.calls += name + args)
-watch(Path2D.prototype, "addPath", (path, [shape, move = new DOMMatrix()]) =>
-  path.placed = shape.calls + place(move))
-watch(pen, "createPattern", (tile, _, screen) => screen.color = tile.fillStyle)
-watch(pen, "fillText", (_, [words]) => sheet.words.push(words))
-for (const name of ["fill", "stroke"])
-  watch(pen, name, (context, [path]) => {
-    const style = context[name + "Style"]
-    sheet[inks[style.color ?? style]]?.push(path.placed ?? path.calls + place(context.getTransform()))
-  })
+
+const shapes_in = ink => sheet.filter(each => each.path && each.ink == ink).map(identity)
 
 async function read() {
-  sheet = blank()
-  await pass(100)
+  await next_frame()
+  const blue = shapes_in("blue")
   return {
-    words: [...sheet.words],
-    pink_alone: sheet.pink.filter(shape => !sheet.blue.includes(shape)).length,
+    words: printed(each => each.kind == "words").map(each => each.words),
+    pink_alone: shapes_in("pink").filter(shape => !blue.includes(shape)).length,
     caption: text(".caption"),
     totals: text(".tally"),
   }

@@ -5,47 +5,19 @@ from studio import MISS, SIZES, cubes_at, open_studio
 # These miss 28 times to the left, and then land at 4 and 12.
 THIRTY = [(0, 1900)] * 28 + [(200, 1900), (100, 2900)]
 
-# A sheet lists, in order, each word and each shape from the table, with where it was put in pixels.
-# Its `place` is in millimetres, and it's `solid` if it's filled with all the ink that a cube takes.
-# Whatever follows a `pane` is printed inside that part of a close-up.
+# A sheet lists, in order, each thing of these kinds, and the `room` between it and the picture's
+# edges. A fill counts only if it has all the ink that a cube takes. Whatever follows a pane is
+# printed inside that part of a close-up.
 READER = """
-const inks = { "#155fc7": "blue", "#ff4f9a": "pink", "#f7efdd": "paper" }
-const shapes = Object.entries({
-  "M-15-7H21V7H-15L-22 0Z": "left", "M-21-7H15L22 0L15 7H-21Z": "right", "M-21-7H21V7H-21Z": "centre",
-  "M-7-9.4H7": "cube", "M-124-44": "wombat", "M-25-10H25": "sign", "M0 7h": "plumb",
-})
-const pen = CanvasRenderingContext2D.prototype
-let sheet = [], place
-
-run_dry()
-window.Path2D = class extends Path2D {
-  constructor(outline = "") {
-    super(outline)
-    this.kind = shapes.find(([start]) => outline.startsWith(start))?.[1]
-    this.tip = parseFloat(outline.match(/^M([^ ]+) 0l/)?.[1])
-    if (!isNaN(this.tip)) this.kind = "wedge"
-  }
-}
-watch(Path2D.prototype, "rect", (path, box) => path.box = box)
-function note(context, kind, style, more) {
-  const { a, b, e, f } = context.getTransform(), { width, height } = context.canvas
-  const room = [Math.min(e, width - e), Math.min(f, height - f)], scale = Math.hypot(a, b)
-  if (kind) sheet.push({ kind, ink: inks[style], x: e, y: f, scale, room, place, ...more })
-}
-watch(pen, "translate", (_, [x, down]) => place = [x, -down])
-watch(pen, "fill", (context, [{ kind, tip }]) => {
-  if (kind && context.globalAlpha > 0.59) note(context, "solid " + kind, context.fillStyle, { tip })
-})
-watch(pen, "clip", (context, [{ box }, rule]) => {
-  if (!rule) note(context, "pane", "", { size: box.slice(2) })
-})
-watch(pen, "stroke", (context, [path]) => note(context, path.kind, context.strokeStyle))
-watch(pen, "fillText", (context, [words]) => note(context, "words", context.fillStyle, { words }))
+const KINDS = ["mark", "words", "cube", "wombat", "sign", "plumb", "wedge", "pane"]
+is_painting = false
 
 async function read() {
-  sheet = []
-  await pass(100)
-  return [...sheet]
+  await next_frame()
+  const { width, height } = canvas()
+  const room = ({ x, y }) => [Math.min(x, width - x), Math.min(y, height - y)]
+  return printed(({ act, kind, strength }) => KINDS.includes(kind) && (act != "fill" || strength > 0.59))
+    .map(each => ({ ...each, room: room(each) }))
 }
 
 async function record({ cubes, then_looks, until_dawn = true }) {
@@ -72,8 +44,8 @@ async function record({ cubes, then_looks, until_dawn = true }) {
 """
 
 
-def find(sheet, kinds, ink="blue"):
-    return [each for each in sheet if each["kind"] in kinds and each["ink"] == ink]
+def find(sheet, act, kind, ink="blue"):
+    return [each for each in sheet if (each["act"], each["kind"], each.get("ink")) == (act, kind, ink)]
 
 
 def is_in_view(shape, across, down):
@@ -82,25 +54,25 @@ def is_in_view(shape, across, down):
 
 def tally_of(sheet):
     """It has to come before the wombat, the inset, the cubes and the sign, so that it hides none."""
-    end = [each["kind"].endswith(("wombat", "cube", "sign")) for each in sheet].index(True)
-    assert not find(sheet[end:], ["left", "right", "centre"]), sheet
+    end = [each["kind"] in ["wombat", "cube", "sign"] for each in sheet].index(True)
+    assert not find(sheet[end:], "stroke", "mark"), sheet
     return sheet[:end]
 
 
 def shade_of(sheet, mark, word):
     """A word is either blue on bare paper, or bare paper on both inks. Any other is hard to read."""
     beneath = sheet[:sheet.index(word)]
-    fills = [each for each in beneath if each["kind"] == "solid " + mark["kind"]]
-    inks = sorted(each["ink"] for each in fills if each["x"] == mark["x"] and each["ink"] != "paper")
+    fills = [each for ink in ["blue", "pink"] for each in find(beneath, "fill", "mark", ink)]
+    inks = [each["ink"] for each in fills if (each["x"], each["side"]) == (mark["x"], mark["side"])]
     assert (word["ink"], inks) in [("blue", []), ("paper", ["blue", "pink"])], (word, inks)
     return " dark" if inks else ""
 
 
 def check_tally(sheet, expected_marks, expected_totals):
-    marks = find(tally_of(sheet), ["left", "right", "centre"])
+    marks = find(tally_of(sheet), "stroke", "mark")
     *words, totals = [each for each in tally_of(sheet) if each["kind"] == "words"]
     printed = [
-        f"{word['words']} {mark['kind']}" + shade_of(sheet, mark, word)
+        f"{word['words']} {mark['side']}" + shade_of(sheet, mark, word)
         for mark, word in zip(marks, words, strict=True)
     ]
     assert (printed, totals["words"]) == (expected_marks, expected_totals), (printed, totals)
@@ -120,12 +92,13 @@ def parts_of(page):
 
 
 def check_piles(sheet, blue, pink, lost, plumb):
-    def places(kind, ink="blue"):
-        return [each["place"] for each in find(sheet, [kind], ink)]
+    def places(act, kind, ink="blue"):
+        return [each["place"] for each in find(sheet, act, kind, ink)]
 
-    assert places("solid cube") == column(blue) and places("cube") == column(blue + lost), sheet
-    assert places("solid cube", "pink") == column(pink), sheet
-    [(x, height)] = places("solid plumb")
+    assert places("fill", "cube") == column(blue), sheet
+    assert places("stroke", "cube") == column(blue + lost), sheet
+    assert places("fill", "cube", "pink") == column(pink), sheet
+    [(x, height)] = places("fill", "plumb")
     assert abs(x - plumb[0]) < 0.001 and height == 34 + 20 * plumb[1], sheet
 
 
@@ -138,7 +111,7 @@ def check_page(page, blue, pink, lost, plumb):
     for pane, *shapes in close_up:
         check_piles(shapes, blue, [], lost, plumb)
         assert all(20 * each["scale"] >= 30 for each in shapes), shapes
-        assert all(each["x"] + 11 * each["scale"] < pane["x"] for each in picture), (pane, picture)
+        assert all(each["x"] + 11 * each["scale"] < pane["left"] for each in picture), (pane, picture)
 
 
 def check_thirty(seen):
@@ -146,12 +119,12 @@ def check_thirty(seen):
     assert len(parts_of(seen["pages"][0])) == 1, seen["pages"][0]
     check_page(seen["pages"][29], [4, 12], [0] * 30, [], (12, 1))
     _, (pane, *shapes) = parts_of(seen["pages"][29])
-    [wedge] = find(shapes, ["solid wedge"])
+    [wedge] = find(shapes, "fill", "wedge")
     assert wedge["place"][0] + wedge["tip"] == 14, wedge
     for each in shapes:
         reach = 10 * each["scale"]
-        for axis, size in zip("xy", pane["size"]):
-            assert reach < each[axis] - pane[axis] < size - reach, (each, pane)
+        assert pane["left"] + reach < each["x"] < pane["right"] - reach, (each, pane)
+        assert pane["top"] + reach < each["y"] < pane["bottom"] - reach, (each, pane)
 
 
 def main():

@@ -9,10 +9,11 @@ FLAGS = """
 """.split()
 
 WITNESS = """
-const inks = { "#155fc7": "blue", "#ff4f9a": "pink" }
-const pen = CanvasRenderingContext2D.prototype
 const next = type => new Promise(done => canvas().addEventListener(type, done, { once: true }))
-let is_painting = false, cubes = [], place, take_print, seed = 1
+let take_print, seed = 1
+
+// This GPU is slow, so the stage is painted only for a frame that's seen.
+is_painting = false
 
 // Every night has the same weather, and nothing is really downloaded.
 crypto.getRandomValues = numbers => {
@@ -21,22 +22,6 @@ crypto.getRandomValues = numbers => {
 }
 HTMLAnchorElement.prototype.click = () => {}
 watch(URL, "createObjectURL", (_, [file]) => take_print(file))
-
-// This GPU is slow, so the stage is painted only for a frame that's seen.
-for (const name of ["fill", "stroke", "fillText"]) {
-  const paint = pen[name]
-  pen[name] = function (...args) {
-    if (is_painting || this.canvas != canvas()) paint.apply(this, args)
-  }
-}
-
-window.Path2D = class extends Path2D {
-  constructor(outline = "") { super(outline); this.is_cube = outline.startsWith("M-7-9.4H7") }
-}
-watch(pen, "translate", (_, args) => place = args)
-watch(pen, "fill", (context, [path]) => {
-  if (path.is_cube && inks[context.fillStyle]) cubes.push([inks[context.fillStyle], place[0]])
-})
 
 async function digest(file) {
   return new Uint8Array(await crypto.subtle.digest("SHA-1", await file.arrayBuffer())).join()
@@ -53,9 +38,10 @@ function keep_print() {
 async function see() {
   // Calls left over from unpainted frames could split this one in two, and alter its rounding.
   canvas().getContext("2d").reset()
-  ;[is_painting, cubes] = [true, []]
+  is_painting = true
   await next_frame()
   is_painting = false
+  const cubes = inked_cubes().map(({ ink, place: [x] }) => [ink, x])
   const picture = await digest(await new Promise(done => canvas().toBlob(done)))
   const [tally, report, words] = [text(".tally"), texts(".report dd"), text("main")]
   return { picture, cubes, tally, report, words, saved: localStorage.records ?? null }

@@ -1,4 +1,8 @@
-"""Opens the built page in Chromium, for the scripts that listen to it and read it."""
+"""Opens the built page in Chromium, for the scripts that listen to it and read it.
+
+Each script has some JavaScript of its own, which plays the page with player.js, and finds what it
+printed with tracer.js. Its Python then checks what comes back.
+"""
 import contextlib
 import functools
 import http.server
@@ -115,7 +119,7 @@ def open_site(script, flags=()):
     signal.alarm(300)
     address = serve(os.environ["SITE"])
     with open_tab(flags) as tab:
-        tools = (HERE / "player.js").read_text()
+        tools = "".join((HERE / name).read_text() for name in ["player.js", "tracer.js"])
         tab.call("Page.addScriptToEvaluateOnNewDocument", source=tools + script)
         yield tab, address
 
