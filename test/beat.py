@@ -14,7 +14,8 @@ AXES = [("left", "right"), ("top", "bottom")]
 # boxes that are ruled round, but for the tape.
 WATCHER = """
 const OUTLINES = ["line", "box", "cube", "wombat", "inspector", "sign", "mark"]
-const is_ruled = ({ act, kind, ink }) => act == "stroke" && ink != "paper" && OUTLINES.includes(kind)
+const is_ruled = ({ act, kind, ink }) =>
+  act == "stroke" && ink != "paper" && OUTLINES.includes(kind)
 is_painting = false
 
 // The rump takes 550 ms to sink.

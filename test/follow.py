@@ -2,11 +2,12 @@
 """Builds tall pink piles in the built page, and follows the wombat as it shuffles beneath them."""
 from studio import open_studio
 
-# A wombat is printed as four legs with their claws, and then a body. It's whole if the claws, and the
-# body's whiskers, nose, ears, back, rump and belly, have full ink and aren't cut off. The inset is
-# the window that a second wombat is printed in.
+# A wombat is printed as four legs with their claws, and then a body. It's whole if the claws, and
+# the body's whiskers, nose, ears, back, rump and belly, have full ink and aren't cut off. The inset
+# is the pane that a second wombat is printed in.
 FOLLOWER = """
-const EXTREMES = [[-132, -23], [-128, -46], [-107, -79], [-30, -83], [19, -60], [19, -30], [-40, -9]]
+const EXTREMES =
+  [[-132, -23], [-128, -46], [-107, -79], [-30, -83], [19, -60], [19, -30], [-40, -9]]
 is_painting = false
 
 const on_sheet = ({ move }, points) => points.map(([x, y]) => move.transformPoint({ x, y }))
@@ -24,7 +25,8 @@ const along = ({ calls }) => calls.flatMap(([name, ...curve], i) => {
 })
 
 function see() {
-  const { width, height } = canvas(), whole_sheet = { left: 0, top: 0, right: width, bottom: height }
+  const { width, height } = canvas()
+  const whole_sheet = { left: 0, top: 0, right: width, bottom: height }
   const strokes = sheet.filter(({ act, ink }) => act == "stroke" && ink == "blue")
   const first_cube = sheet.findIndex(({ kind, ink }) => kind == "cube" && ink != "paper")
   const wombats = []

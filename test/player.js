@@ -1,5 +1,5 @@
-// Plays the built page from inside it. studio.py runs this before the page, and before each script's
-// own JavaScript.
+// Plays the built page from inside it. studio.py runs this before the page, and before each
+// script's own JavaScript.
 
 // The browser has nothing saved, apart from any best on The Loaf that's in the address.
 localStorage.clear()

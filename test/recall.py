@@ -16,7 +16,8 @@ async function read() {
   await next_frame()
   const { width, height } = canvas()
   const room = ({ x, y }) => [Math.min(x, width - x), Math.min(y, height - y)]
-  return printed(({ act, kind, strength }) => KINDS.includes(kind) && (act != "fill" || strength > 0.59))
+  const is_faint = ({ act, strength }) => act == "fill" && strength <= 0.59
+  return printed(each => KINDS.includes(each.kind) && !is_faint(each))
     .map(each => ({ ...each, room: room(each) }))
 }
 
@@ -45,7 +46,8 @@ async function record({ cubes, then_looks, until_dawn = true }) {
 
 
 def find(sheet, act, kind, ink="blue"):
-    return [each for each in sheet if (each["act"], each["kind"], each.get("ink")) == (act, kind, ink)]
+    wanted = (act, kind, ink)
+    return [each for each in sheet if (each["act"], each["kind"], each.get("ink")) == wanted]
 
 
 def is_in_view(shape, across, down):

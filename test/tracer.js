@@ -2,8 +2,8 @@
 
 const INKS = { "#155fc7": "blue", "#ff4f9a": "pink", "#f7efdd": "paper" }
 
-// A shape is known by how its outline starts in site/src/print, so if one is redrawn, change it here.
-// The first match wins. `box` is its left, top, width and height, and is the tests' own measure.
+// A shape is known by how its outline starts in site/src/print, so if one is redrawn, change it
+// here. The first match wins. `box` is the tests' own measure of its left, top, width and height.
 const SHAPES = [
   // piles.stet
   { kind: "cube", start: "M-7-9.4H7", box: [-10, -10, 20, 20] },
@@ -24,7 +24,7 @@ const SHAPES = [
   { kind: "plumb", start: "M0 7h" },
 ]
 
-// The dashed line's outline has its length, and the wedge's says how far right of the pen its tip is.
+// The dashed line's outline has its length, and the wedge's has its tip's distance from the pen.
 function shape_of(outline) {
   const length = outline.match(/^M0 0H(.+)/)?.[1], tip = outline.match(/^M([^ ]+) 0l/)?.[1]
   if (length) return { kind: "line", box: [0, 0, parseFloat(length), 0] }
@@ -50,7 +50,7 @@ watch(Path2D.prototype, "addPath", (path, [of, move = new DOMMatrix()]) => path.
 //   kind        its shape's, or else "box", "words" or "pane", with any `side`, `tip` or `words`
 //   ink         "blue", "pink" or "paper", with its `strength` and whether it `is_dashed`
 //   x, y        where the pen was, in pixels, of which there are `scale` to one of the shape's units
-//   place       how far right and up the pen last moved, which for a cube is its place in the world
+//   place       how far right and up the pen last moved, which is a cube's place in the world
 //   left, top, right, bottom    its bounds in pixels, if it has a box
 //   pane        the bounds of the inset or the close-up that it's inside
 //   path, move  its Path2D, and the pen's whole transform
@@ -105,8 +105,8 @@ let is_painting = true
   watch(pen, "translate", (_, [x, down]) => place = [x, -down])
   watch(pen, "save", () => saved_panes.push(pane))
   watch(pen, "restore", () => pane = saved_panes.pop())
-  for (const act of ["fill", "stroke"])
-    watch(pen, act, (context, [path]) => note(context, act, context[act + "Style"], path.shape, path))
+  for (const [act, style] of [["fill", "fillStyle"], ["stroke", "strokeStyle"]])
+    watch(pen, act, (context, [path]) => note(context, act, context[style], path.shape, path))
 
   watch(pen, "fillText", (context, [words, , , room]) => {
     const size = parseFloat(context.font.slice("bold ".length))

@@ -5,7 +5,7 @@ with test_tabs
 
 fn thinks(tab: BrowserTab, words: Str) -> Bool { tab.texts(css(".thought")) == ["“{words}”"] }
 
-// README.md has this as its example. The waits let the cube go at every part of the sway.
+// README.md has this as its example. The waits let the cube go at four points round the sway.
 test "the wombat's thoughts lead a newcomer through a first cube, whenever they start" {
   set_time_limit(120s)
   tab = open_at(1280, 720)
